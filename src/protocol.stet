@@ -1,0 +1,8 @@
+// What clients ask, and the form of the replies.
+
+pub type Request = dump
+
+// A reply is a status line, any further lines, and then a line with just a dot.
+pub fn ok(body: Str) -> Text { "ok\n{body}.\n" }
+
+pub fn trouble(reason: Str) -> Text { "error: {reason}\n.\n" }

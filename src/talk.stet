@@ -1,0 +1,53 @@
+// Handles one connection: it reads each request, passes it to the owner, and sends the reply.
+import net
+import tasks
+import server/listener
+import server/mailbox
+import ./owner { Requests }
+import ./protocol { Request }
+
+const max_command_size = 8192
+
+// An engineer's shell can sit unused for a long time.
+pub const options: listener.Options = listener.Options {
+  idle_timeout: 1h,
+  read_timeout: 5m,
+  shutdown_timeout: 4s,
+  files_per_connection: 0,
+  limits: tasks.Limits { cpu: :per_slice(10s), memory: 1 << 20 },
+}
+
+const usage = "not a command; use dump or quit"
+
+pub fn handle_connection(edit connection: listener.Connection) {
+  loop {
+    connection.mark_idle()  // A shutdown doesn't wait for a connection that is between requests.
+    line = connection.read_line(max_command_size).utf8_lossy()
+    reply = match line.words().list() {
+      [] => continue
+      ["dump"] => ask_owner(:dump)
+      ["quit"] => return connection.send(protocol.ok(""))
+      // What follows could be an overlay's text, or another protocol, so it mustn't run as
+      // commands.
+      else => return connection.send(protocol.trouble(usage))
+    }
+
+    connection.send(reply)
+  }
+}
+
+fn ask_owner(take request: Request) -> Text {
+  // This only fails when the server is stopping, and the request may or may not have been applied.
+  mailbox.call(Requests, request) catch _ { fail listener.EndReason.aborted }
+}
+
+// The listener calls this whenever a connection ends, unless handle_connection returned normally.
+pub fn send_goodbye(socket: net.Conn, reason: listener.EndReason) {
+  message = match reason {
+    :full => "the server is full"
+    :too_long => "the line is too long"
+    :draining | :idle | :stopped(_) | :closed | :aborted => return
+  }
+
+  _ = Net.write(socket, protocol.trouble(message))
+}
