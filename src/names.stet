@@ -16,3 +16,12 @@ pub fn parse_label(edit input: Scanner) -> Text {
   if not is_label(label) { fail input.error_at(start, "expected a label after &") }
   label
 }
+
+// The bytes of a node's or a property's name, as in `sensor@48` or `#address-cells`.
+pub const name_bytes = ascii_set_where(byte => {
+  byte.is_letter() or byte.is_digit() or byte is ',' | '.' | '_' | '+' | '-' | '@' | '#' | '?'
+})
+
+pub fn is_name(word: Str) -> Bool {
+  1 <= word.size <= max_size and word.skip(0, name_bytes) == word.size
+}

@@ -1,0 +1,153 @@
+// An overlay as it was written, in a subset of devicetree source. A base tree has the same form.
+//
+//     &i2c0 {
+//       status = "okay";
+//       temp: sensor@48 { reg = <0x48>; interrupt-parent = <&gpio0>; };
+//     };
+import scan { Scanner }
+import ./names { name_bytes }
+import ./value { Value }
+
+// How far below the root a node may be.
+pub const max_node_depth = 32
+
+pub data Overlay { fragments: List<Fragment> }
+
+// What an overlay does to one node that already exists, and below it.
+pub data Fragment { target: Target, block: Block }
+
+// A path lists the names on the way down from the root, so the root's is empty.
+pub type Target = label(Text) | path(List<Text>)
+
+// The labels before a node's braces, and what's between them.
+pub data Block {
+  labels: List<Text> = [],
+  properties: List<Property> = [],
+  children: List<Child> = [],
+}
+
+pub data Property { name: Text, value: Frozen<Value> }
+pub data Child { name: Text, block: Block }
+
+pub fn parse(text: Str) -> Overlay fails scan.ParseError {
+  var input = scan.new(text, scan.Comments { line: "//", open: "/*", close: "*/" })
+  while input.eat_token("/dts-v1/") or input.eat_token("/plugin/") { input.expect_token(";") }
+
+  var fragments = List<Fragment>()
+  while input.skip_to_token() is not none {
+    labels = parse_labels(edit input)
+    target = parse_fragment_target(edit input)
+    block = parse_block(edit input, labels, 0)
+    fragments.push(Fragment { target, block })
+  }
+
+  Overlay { fragments }
+}
+
+// Reads a target as a command gives it, which is `&label` or `/a/path`.
+pub fn parse_target(word: Str) -> Target? {
+  if word.strip_prefix("&") is some(label) {
+    return if names.is_label(label) { :label(label) } else { none }
+  }
+
+  parse_path(word)
+}
+
+pub fn Target.text(self) -> Text {
+  match self {
+    :label(label) => "&{label}"
+    :path(steps) => "/{steps.join("/")}"
+  }
+}
+
+fn parse_path(text: Str) -> Target? {
+  below_root = try text.strip_prefix("/")
+  if below_root.is_empty() { return :path([]) }
+
+  var steps = List<Text>()
+  for step in below_root.split('/') {
+    if not names.is_name(step) or steps.size == max_node_depth { return none }
+    steps.push(step)
+  }
+
+  :path(steps)
+}
+
+fn parse_fragment_target(edit input: Scanner) -> Target {
+  reject_unsupported(edit input)
+  if input.eat_token("&\{") {
+    start = input.offset()
+    target = parse_path(input.eat_until('}')) else fail input.error_at(start, "expected a path")
+    input.expect_token("}")
+    return target
+  }
+
+  if input.eat_token("&") { return :label(names.parse_label(edit input)) }
+  if input.eat_token("/") { return :path([]) }
+  fail input.error("expected /, &label or &\{/path}")
+}
+
+// Reads each `label:` that comes next.
+fn parse_labels(edit input: Scanner) -> List<Text> {
+  var labels = List<Text>()
+  loop {
+    _ = input.skip_to_token()
+    var ahead = copy input
+    word: Text = ahead.eat_while(name_bytes)
+    if not ahead.eat(":") { return labels }
+    if not names.is_label(word) { fail input.error("that isn't a valid label") }
+    labels.push(word)
+    input = ahead
+  }
+}
+
+fn parse_block(edit input: Scanner, take labels: List<Text>, depth: Int) -> Block {
+  if depth > max_node_depth {
+    fail input.error("nodes may be at most {max_node_depth} deep")
+  }
+
+  var block = Block { labels }
+  input.expect_token("\{")
+  while not input.eat_token("}") {
+    reject_unsupported(edit input)
+    child_labels = parse_labels(edit input)
+    name = parse_name(edit input)
+    if input.skip_to_token() == '{' or not child_labels.is_empty() {
+      block.children.push(Child { name, block: parse_block(edit input, child_labels, depth + 1) })
+    } else {
+      assigned = if input.eat_token("=") { value.parse(edit input) } else { Value { parts: [] } }
+      input.expect_token(";")
+      block.properties.push(Property { name, value: Frozen.of(assigned) })
+    }
+  }
+
+  input.expect_token(";")
+  block
+}
+
+fn parse_name(edit input: Scanner) -> Text {
+  start = input.offset()
+  name: Text = input.eat_while(name_bytes)
+  if name.is_empty() { fail input.error("expected a property, a node or }") }
+  if not names.is_name(name) {
+    fail input.error_at(start, "a name may have at most {names.max_size} characters")
+  }
+
+  // The compiled form of an overlay would otherwise load as plain nodes, and miss its target.
+  if name == "__overlay__" {
+    fail input.error_at(start, "write &label \{ ... }; in place of a fragment with __overlay__")
+  }
+
+  name
+}
+
+const unsupported: List<Text> = [
+  "/delete-node/", "/delete-property/", "/include/", "/memreserve/", "/omit-if-no-ref/", "#include",
+]
+
+fn reject_unsupported(edit input: Scanner) {
+  _ = input.skip_to_token()
+  for directive in unsupported {
+    if input.rest.starts_with(directive) { fail input.error("{directive} isn't supported") }
+  }
+}

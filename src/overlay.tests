@@ -1,0 +1,83 @@
+fn complaint(text: Str) -> Text {
+  _ = parse(text) catch e { return "{e.line}:{e.column} {e.message}" }
+  "none"
+}
+
+test "an overlay has targets, labels, properties and nested nodes" {
+  parsed = parse("""
+    /dts-v1/; /plugin/;
+    bus: &i2c0 \{  // a comment
+      #size-cells = <0>;
+      temp: also: sensor@48 \{ /* another */ wakeup-source; };
+    };
+    / \{ };
+    &\{/soc/uart@0} \{ };
+    """)
+  expect parsed.fragments.map(each => each.target.text()) == ["&i2c0", "/", "/soc/uart@0"]
+
+  block = parsed.fragments[0].block
+  expect block.labels == ["bus"]
+  expect block.properties.map(each => "{each.name} {each.value.text()}") == ["#size-cells <0x0>"]
+  flag = Property { name: "wakeup-source", value: Frozen.of(Value { parts: [] }) }
+  sensor = Block { labels: ["temp", "also"], properties: [flag] }
+  expect block.children == [Child { name: "sensor@48", block: sensor }]
+}
+
+expect parse("// nothing\n").fragments.is_empty()
+
+test "a mistake is reported at its line and column" {
+  expect complaint("/ \{\n  a = 5;\n};") == `2:7 expected a "string", <cells>, [bytes] or a &label`
+  expect complaint(`a { };`) == `1:1 expected /, &label or &{/path}`
+  expect complaint(`/ { a-b: c { }; };`) == "1:5 that isn't a valid label"
+  expect complaint(`/ { a;`) == "1:7 expected a property, a node or }"
+  expect complaint(`&{/a//b} { };`) == "1:3 expected a path"
+  expect complaint(`/ { /delete-node/ a; };`) == "1:5 /delete-node/ isn't supported"
+  expect complaint(`/ { fragment@0 { __overlay__ { }; }; };`).starts_with("1:18 write &label")
+  expect complaint(`/ { label: property; };`).starts_with("1:20 expected")
+  expect complaint(`/ { }`).starts_with("1:6 expected")
+}
+
+test "names and nesting have limits" {
+  expect complaint("/ \{ {"n".repeat(128)}; };") == "none"
+  expect complaint("/ \{ {"n".repeat(129)}; };") == "1:5 a name may have at most 128 characters"
+  expect complaint("/\{{"a\{".repeat(32)}{"};".repeat(33)}") == "none"
+  expect complaint("/\{{"a\{".repeat(33)}{"};".repeat(34)}").ends_with("at most 32 deep")
+}
+
+test "a command's target is a label or a path" {
+  expect parse_target("&uart0") == :label("uart0")
+  expect parse_target("/") == :path([])
+  expect parse_target("/soc/uart@0") == :path(["soc", "uart@0"])
+  expect parse_target(each("", "&", "soc", "/soc/", "//", "&a/b")) is none
+}
+
+const tokens: List<Text> = [
+  "/",
+  "&",
+  "a",
+  "é",
+  ":",
+  "\{",
+  "}",
+  ";",
+  "=",
+  "<",
+  ">",
+  "[",
+  "]",
+  "\"",
+  "\\",
+  "0",
+  ",",
+  " ",
+  "\n",
+  "/*",
+  "*/",
+  "/ \{ a = ",
+  "};",
+]
+
+test "no run of tokens makes the parser panic" (picks: List<u8>) {
+  text = picks.map(pick => tokens[Int(pick) % tokens.size]).join("")
+  _ = complaint(each("", "/ \{ ", "/ \{ a = ") + text)
+}
