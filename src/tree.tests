@@ -1,0 +1,51 @@
+import ./dump
+import ./helpers { flat_dump }
+
+fn tree_of(sources: [Str]) -> Tree {
+  var tree = Tree.new()
+  for source in sources { tree = tree.with_overlay(overlay.parse(source)) }
+  tree
+}
+
+const base = `/ { soc { i2c0: i2c@0 { status = "disabled"; fast; }; }; };`
+
+test "an overlay reaches a node by its label, by its path or by nesting" {
+  source = each(
+    `&i2c0 { status = "okay"; eeprom { }; };`,
+    `&{/soc/i2c@0} { status = "okay"; eeprom { }; };`,
+    `/ { soc { i2c@0 { eeprom { }; status = "okay"; }; }; };`,
+  )
+  expect flat_dump(tree_of([base, source]))
+    == `/ { soc { i2c0: i2c@0 { status = "okay"; fast; eeprom { }; }; }; };`
+}
+
+test "a value may refer to a label further down, but a target may not" {
+  expect flat_dump(tree_of([`/ { p = &b; }; / { b: n { }; }; &b { q = <&b>; };`]))
+    == `/ { p = &b; b: n { q = <&b>; }; };`
+  expect tree_of([`&b { }; / { b: n { }; };`]) fails :no_such_target(_)
+}
+
+test "a missing target or label is a conflict, even in a value that's then replaced" {
+  expect tree_of([base, `&{/soc/spi} { };`]) fails :no_such_target(_)
+  expect tree_of([base, `/ { n { p = <1 &gone>; }; };`]) fails :unresolved("gone")
+  expect tree_of([`/ { p = &gone; p; };`]) fails :unresolved("gone")
+}
+
+test "a node may have many labels, but a label has only one node" {
+  expect tree_of([base, `/ { i2c0: other { }; };`]) fails :label_taken("i2c0", "/soc/i2c@0")
+  expect tree_of([`/ { a: x { }; a: y { }; };`]) fails :label_taken("a", "/x")
+  expect flat_dump(tree_of([`/ { a: x { }; };`, `b: a: &a { };`])) == `/ { a: b: x { }; };`
+}
+
+test "the depth limit holds however many overlays it takes to get there" {
+  deepest = "/\{{"a\{".repeat(31)} end: a\{{"};".repeat(33)}"
+  _ = tree_of([deepest, `&end { p; };`])
+  expect tree_of([deepest, `&end { a { }; };`]) fails :too_deep
+}
+
+test "a dump of the whole tree reads back as the same tree" {
+  tree = tree_of([base, `top: / { p = "a\"", <1 &i2c0>, [00 ff], &top; };`])
+  text = dump.subtree(tree, tree.root)
+  again = tree_of([text])
+  expect dump.subtree(again, again.root) == text
+}
