@@ -1,23 +1,28 @@
-// board-tree --listen HOST:PORT
+// board-tree --listen HOST:PORT [--base FILE]
 //
 // Holds one board's live tree, while clients load and unload overlays. README.md has the protocol.
 
 import cli
+import io
 import net
 import tasks
+import server/config
 import server/listener
 import server/mailbox
+import ./overlay
 import ./owner { Requests }
 import ./talk
 import ./tree { Tree }
 
 data Options is cli.Cli {
   listen: net.Address,  // where clients connect
+  base: cli.File?,      // the tree to start from, which is otherwise an empty root
 }
 
-// The exit code is 2 for a bad option, and 1 for any other failure.
+// The exit code is 2 for a bad option or base tree, and 1 for any other failure.
 fn main() {
-  Options { listen: address } = cli.read<Options>("board-tree")
+  Options { listen: address, base } = cli.read<Options>("board-tree")
+  base_tree = if base is some(file) { read_base(file) } else { Tree.new() }
   with Requests = mailbox.new() {
     has_listened = listener.serve(
       address.host,
@@ -26,8 +31,15 @@ fn main() {
       port => Console.line("listening on {address.line_with_port(port)}"),
       connection => talk.handle_connection(edit connection),
       talk.send_goodbye,
-      background: () => owner.serve(Tree.new()),
+      background: () => owner.serve(base_tree),
     )
     if not has_listened { tasks.quit(1) }
+  }
+}
+
+fn read_base(file: cli.File) -> Tree {
+  Tree.new()
+      .with_overlay(overlay.parse(io.read_text(file.path(), overlay.max_source_size))) catch e {
+    fail config.exit_error(2, "can't use {file} as the base tree: {e}")
   }
 }

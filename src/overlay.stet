@@ -8,6 +8,8 @@ import scan { Scanner }
 import ./names { name_bytes }
 import ./value { Value }
 
+pub const max_source_size = 1 << 20
+
 // How far below the root a node may be.
 pub const max_node_depth = 32
 

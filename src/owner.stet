@@ -1,5 +1,6 @@
 // The one task that holds the live tree. It takes requests from all connections, one at a time.
 import server/mailbox
+import ./dump
 import ./protocol { Request }
 import ./tree { Tree }
 
@@ -9,6 +10,9 @@ pub fn serve(tree: Tree) { mailbox.serve(Requests, request => answer(tree, reque
 
 fn answer(tree: Tree, request: Request) -> Text {
   match request {
-    :dump => protocol.ok("{tree.node(tree.root).name} \{\n};\n")
+    :dump(target) => {
+      node = tree.find(target) else return protocol.trouble("there is no node {target.text()}")
+      protocol.ok(dump.subtree(tree, node))
+    }
   }
 }

@@ -1,6 +1,7 @@
 // What clients ask, and the form of the replies.
+import ./overlay { Target }
 
-pub type Request = dump
+pub type Request = dump(Target)
 
 // A reply is a status line, any further lines, and then a line with just a dot.
 pub fn ok(body: Str) -> Text { "ok\n{body}.\n" }

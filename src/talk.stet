@@ -3,6 +3,7 @@ import net
 import tasks
 import server/listener
 import server/mailbox
+import ./overlay
 import ./owner { Requests }
 import ./protocol { Request }
 
@@ -17,7 +18,7 @@ pub const options: listener.Options = listener.Options {
   limits: tasks.Limits { cpu: :per_slice(10s), memory: 1 << 20 },
 }
 
-const usage = "not a command; use dump or quit"
+const usage = "not a command; use dump [PATH or &LABEL] or quit"
 
 pub fn handle_connection(edit connection: listener.Connection) {
   loop {
@@ -25,7 +26,11 @@ pub fn handle_connection(edit connection: listener.Connection) {
     line = connection.read_line(max_command_size).utf8_lossy()
     reply = match line.words().list() {
       [] => continue
-      ["dump"] => ask_owner(:dump)
+      ["dump"] => ask_owner(:dump(:path([])))
+      ["dump", word] => match overlay.parse_target(word) {
+        some(target) => ask_owner(:dump(target))
+        none => protocol.trouble("expected a /path or a &label")
+      }
       ["quit"] => return connection.send(protocol.ok(""))
       // What follows could be an overlay's text, or another protocol, so it mustn't run as
       // commands.
