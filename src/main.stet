@@ -9,6 +9,7 @@ import tasks
 import server/config
 import server/listener
 import server/mailbox
+import ./board { Board }
 import ./overlay
 import ./owner { Requests }
 import ./talk
@@ -31,7 +32,7 @@ fn main() {
       port => Console.line("listening on {address.line_with_port(port)}"),
       connection => talk.handle_connection(edit connection),
       talk.send_goodbye,
-      background: () => owner.serve(base_tree),
+      background: () => owner.serve(Board.new(base_tree)),
     )
     if not has_listened { tasks.quit(1) }
   }

@@ -1,6 +1,7 @@
 // These tests run the real main on a simulated network and clock, so a wait takes no time and a
 // race can be repeated.
-import server/scenarios { checkpoint, send_sigterm, write_bytes }
+import server/scenarios { checkpoint, close, send_sigterm, write_bytes }
+import ./helpers { flat }
 
 const board_source: [u8] = embed "../examples/board.dts"
 
@@ -17,6 +18,13 @@ fn with_server(scenario: fn()) {
 fn send(connection: Str, text: Str) -> Text {
   write_bytes(connection, text, 1s).bytes().utf8_lossy()
 }
+
+fn load(connection: Str, name: Str, source: Str) -> Text {
+  send(connection, "load {name}\n{source}\n.\n")
+}
+
+const ok = "ok\n.\n"
+const sensor = `&i2c0 { status = "okay"; temp: sensor@48 { alert = <&gpio0 17>; }; };`
 
 test "with no base, the tree starts as an empty root" with scenarios {
   scenarios.run(main, settings: ["--listen", "127.0.0.1:8090"], () => {
@@ -44,6 +52,69 @@ test "a base tree that breaks a rule stops the server from starting" with scenar
     since = checkpoint()
     scenarios.start(["--listen", "127.0.0.1:8090", "--base", "board.dts"])
     expect since.exit_codes() == [2] and since.was_logged(reason)
+  })
+}
+
+test "a load is logged, is seen by other shells, and outlasts its connection" with scenarios {
+  with_server(() => {
+    since = checkpoint()
+    expect load("a", "sensor", sensor) == ok
+    expect since.was_logged(`loaded overlay="sensor"`)
+    close("a")
+
+    expect load("b", "empty", "") == ok
+    expect send("b", "list\n") == "ok\nsensor\nempty\n.\n"
+    expect flat(send("b", "dump &i2c0\n"))
+      == `ok i2c0: i2c@2000 { status = "okay"; temp: sensor@48 { alert = <&gpio0 0x11>; }; }; .`
+  })
+}
+
+test "a refused load says why, is logged, and changes nothing" with scenarios {
+  (name, source, reason) = each(
+    ("sensor", "", "an overlay of that name is already loaded"),
+    (".", "", "that isn't a valid name for an overlay"),
+    ("b", `/ { n { }; p = <&gone>; };`, "there is no label gone"),
+    ("b", `/ { n { }; }; &gone { };`, "there is no node &gone"),
+    ("b", `/ { temp: n { }; };`, "the label temp is already on /soc/i2c@2000/sensor@48"),
+    ("b", "/ \{\n= };", "line 2, column 1: expected a property, a node or }"),
+  )
+  with_server(() => {
+    expect load("a", "sensor", sensor) == ok
+    before = send("a", "list\ndump\n")
+    since = checkpoint()
+    expect load("a", name, source) == "refused: {reason}\n.\n"
+    expect since.was_logged(`load refused overlay="` + name + `" reason="` + reason)
+    expect send("a", "list\ndump\n") == before
+  })
+}
+
+test "an overlay that isn't UTF-8 is refused" with scenarios {
+  with_server(() => {
+    reply = write_bytes("a", concat(["load a\n//", [0xff], "\n.\n"]), 1s)
+    expect reply.bytes() == "refused: the overlay isn't UTF-8\n.\n"
+  })
+}
+
+test "an unfinished overlay holds up nobody, and is dropped with its connection" with scenarios {
+  with_server(() => {
+    expect send("a", "load sensor\n{sensor}\n") == ""
+    expect load("b", "other", "") == ok
+    close("a")
+    expect send("b", "list\n") == "ok\nother\n.\n"
+  })
+}
+
+// With `only: []` there are no faults, and just the order of the server's tasks changes.
+test "of the shells that claim one label at once, just one gets it" with scenarios {
+  with_server(() => {
+    replies = simulate(only: [], () => {
+      tasks.map_index(3, i => load("shell-{i}", "o{i}", "/ \{ led: led@{i} \{ }; };"))
+    })
+
+    expect replies.count(reply => reply == ok) == 1
+    winner = replies.find(ok) else panic("one load succeeded")
+    expect send("a", "list\n") == "ok\no{winner}\n.\n"
+    expect send("a", "dump\n").count("led@") == 1
   })
 }
 

@@ -1,4 +1,4 @@
-// How labels, nodes and properties may be named.
+// How labels, nodes, properties and overlays may be named.
 import scan { Scanner }
 
 pub const max_size = 128
@@ -24,4 +24,13 @@ pub const name_bytes = ascii_set_where(byte => {
 
 pub fn is_name(word: Str) -> Bool {
   1 <= word.size <= max_size and word.skip(0, name_bytes) == word.size
+}
+
+const overlay_name_bytes = ascii_set_where(byte => {
+  byte.is_letter() or byte.is_digit() or byte is '.' | '_' | '+' | '-'
+})
+
+// A name can't start with a dot, since a lone dot in a list would end the reply.
+pub fn is_overlay_name(word: Str) -> Bool {
+  1 <= word.size <= max_size and word[0] != '.' and word.skip(0, overlay_name_bytes) == word.size
 }

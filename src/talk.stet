@@ -3,7 +3,9 @@ import net
 import tasks
 import server/listener
 import server/mailbox
-import ./overlay
+import ./board { Loaded }
+import ./names
+import ./overlay { max_source_size }
 import ./owner { Requests }
 import ./protocol { Request }
 
@@ -15,10 +17,10 @@ pub const options: listener.Options = listener.Options {
   read_timeout: 5m,
   shutdown_timeout: 4s,
   files_per_connection: 0,
-  limits: tasks.Limits { cpu: :per_slice(10s), memory: 1 << 20 },
+  limits: tasks.Limits { cpu: :per_slice(10s), memory: 256 << 20 },
 }
 
-const usage = "not a command; use dump [PATH or &LABEL] or quit"
+const usage = "not a command; use load NAME, list, dump [PATH or &LABEL] or quit"
 
 pub fn handle_connection(edit connection: listener.Connection) {
   loop {
@@ -26,6 +28,8 @@ pub fn handle_connection(edit connection: listener.Connection) {
     line = connection.read_line(max_command_size).utf8_lossy()
     reply = match line.words().list() {
       [] => continue
+      ["load", name] => load(edit connection, name)
+      ["list"] => ask_owner(:list)
       ["dump"] => ask_owner(:dump(:path([])))
       ["dump", word] => match overlay.parse_target(word) {
         some(target) => ask_owner(:dump(target))
@@ -38,6 +42,45 @@ pub fn handle_connection(edit connection: listener.Connection) {
     }
 
     connection.send(reply)
+  }
+}
+
+// The overlay is read and parsed here, so that a slow client doesn't hold up the owner.
+fn load(edit connection: listener.Connection, name: Str) -> Text {
+  bytes = read_source(edit connection)
+    else return owner.refuse_load(name, "an overlay may have at most {max_source_size} bytes")
+  if not names.is_overlay_name(name) {
+    return owner.refuse_load(name, "that isn't a valid name for an overlay")
+  }
+
+  source = bytes.utf8() else return owner.refuse_load(name, "the overlay isn't UTF-8")
+  contents = overlay.parse(source) catch e {
+    return owner.refuse_load(name, "line {e.line}, column {e.column}: {e.message}")
+  }
+
+  ask_owner(:load(Loaded { name, contents: Frozen.of(contents) }))
+}
+
+// Reads up to the line with just a dot. Returns none if the text is too large, but still reads all
+// of it, so that the next line is a command.
+fn read_source(edit connection: listener.Connection) -> List<u8>? {
+  var source = List<u8>(), fits = true
+  loop {
+    line = connection.read_line(max_source_size) catch :too_long {
+      connection.skip_line()
+      fits = false
+      continue
+    }
+
+    if line == "." {
+      return if fits { source } else { none }
+    }
+
+    if source.size + line.size + 1 > max_source_size { fits = false }
+    if fits {
+      source.extend(line)
+      source.push('\n')
+    }
   }
 }
 
