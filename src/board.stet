@@ -10,23 +10,10 @@ pub type Board {
   pub readonly live: Frozen<Tree>,
 }
 
-pub type LoadRefusal = already_loaded | conflict(Conflict)
-
-pub LoadRefusal is Shown {
-  fn text(self) -> Text {
-    match self {
-      :already_loaded => "an overlay of that name is already loaded"
-      :conflict(conflict) => conflict.text()
-    }
-  }
-}
-
 pub fn Board.new(take base: Tree) -> Board { Board { live: Frozen.of(base) } }
 
-pub fn Board.load(edit self, take added: Loaded) fails LoadRefusal {
-  if @overlays.any(each => each.name == added.name) { fail LoadRefusal.already_loaded }
-
-  grown = @live.value.with_overlay(added.contents.value) catch e { fail LoadRefusal.conflict(e) }
-  @live = Frozen.of(grown)
+pub fn Board.load(edit self, take added: Loaded) fails Conflict {
+  draft = copy @live.value  // A conflict can turn up halfway through.
+  @live = Frozen.of(draft.with_overlay(added.name, added.contents.value))
   @overlays.push(added)
 }

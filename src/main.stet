@@ -20,6 +20,9 @@ data Options is cli.Cli {
   base: cli.File?,      // the tree to start from, which is otherwise an empty root
 }
 
+// No overlay can have this name.
+const base_layer = "(base)"
+
 // The exit code is 2 for a bad option or base tree, and 1 for any other failure.
 fn main() {
   Options { listen: address, base } = cli.read<Options>("board-tree")
@@ -39,8 +42,10 @@ fn main() {
 }
 
 fn read_base(file: cli.File) -> Tree {
-  Tree.new()
-      .with_overlay(overlay.parse(io.read_text(file.path(), overlay.max_source_size))) catch e {
+  Tree.new().with_overlay(
+    base_layer,
+    overlay.parse(io.read_text(file.path(), overlay.max_source_size)),
+  ) catch e {
     fail config.exit_error(2, "can't use {file} as the base tree: {e}")
   }
 }

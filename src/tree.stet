@@ -1,6 +1,6 @@
 // The tree of nodes that describes a board, and how an overlay is applied to it. A tree only grows.
-import idmap { Groups, Id, IdMap, NamedIdMap }
-import ./overlay { Block, Overlay, Target, max_node_depth }
+import idmap { Groups, Id, ManyToMany, NamedIdMap }
+import ./overlay { Block, Overlay, Property, Target, max_node_depth }
 import ./value { Value }
 
 pub type Node {
@@ -11,12 +11,27 @@ pub type Node {
 
 pub type Label { pub readonly name: Text }
 
+// The base tree or an overlay, once it has been applied.
+type Layer {}
+
+pub type Reference = label(Id<Label>) | node(Id<Node>)
+
 pub type Tree {
   pub readonly root: Id<Node>,
   nodes: NamedIdMap<Place, Node>,
   labels: NamedIdMap<Text, Label> = NamedIdMap.new(),
+  layers: NamedIdMap<Text, Layer> = NamedIdMap.new(),
   children: Groups<Node, Node> = Groups.new(),
   node_labels: Groups<Node, Label> = Groups.new(),
+
+  // What each layer added.
+  layer_nodes: Groups<Layer, Node> = Groups.new(),
+  layer_labels: Groups<Layer, Label> = Groups.new(),
+
+  // What each layer references. That includes a property's references after a later layer has
+  // replaced its value, since the value comes back if that layer is unloaded.
+  node_uses: ManyToMany<Layer, Node, ()> = ManyToMany.new(),
+  label_uses: ManyToMany<Layer, Label, ()> = ManyToMany.new(),
 }
 
 // A node is found by its parent and its name. Only the root has no parent.
@@ -24,6 +39,7 @@ data Place { parent: Id<Node>?, name: Text }
 
 // Why an overlay doesn't fit a tree.
 pub type Conflict =
+  | already_loaded
   | no_such_target(Target)
   | unresolved(label: Text)
   | label_taken(label: Text, path: Text)
@@ -32,6 +48,7 @@ pub type Conflict =
 pub Conflict is Shown {
   fn text(self) -> Text {
     match self {
+      :already_loaded => "an overlay of that name is already loaded"
       :no_such_target(target) => "there is no node {target.text()}"
       :unresolved(label) => "there is no label {label}"
       :label_taken(label, path) => "the label {label} is already on {path}"
@@ -79,63 +96,121 @@ fn Tree.find_child(self, parent: Id<Node>, name: Str) -> Id<Node>? {
   @nodes.find(Place { parent, name })
 }
 
-// Returns the tree with the overlay applied.
-pub fn Tree.with_overlay(self, applied: Overlay) -> Tree fails Conflict {
-  var tree = copy self
+// Returns the tree with the overlay applied, as a new layer of that name.
+pub fn Tree.with_overlay(take self, name: Str, applied: Overlay) -> Tree fails Conflict {
+  var tree = self
+  layer = tree.layers.add(name, Layer {}) else fail Conflict.already_loaded
 
   // Properties come last, since they may refer to a label that's further down in the overlay.
   var targets = List<Id<Node>>()
   for fragment in applied.fragments {
-    node = tree.find(fragment.target) else fail Conflict.no_such_target(fragment.target)
-    tree.add_nodes_and_labels(node, fragment.block)
+    node =
+      tree.use_target(layer, fragment.target) else fail Conflict.no_such_target(fragment.target)
+    tree.add_nodes_and_labels(layer, node, fragment.block)
     targets.push(node)
   }
 
-  for at, fragment in applied.fragments { tree.set_properties(targets[at], fragment.block) }
+  for at, fragment in applied.fragments { tree.set_properties(layer, targets[at], fragment.block) }
   tree
 }
 
-fn Tree.add_nodes_and_labels(edit self, node: Id<Node>, block: Block) fails Conflict {
-  for label in block.labels { @add_label(node, label) }
-  for child in block.children {
-    child_node = @find_or_add_child(node, child.name)
-    @add_nodes_and_labels(child_node, child.block)
+// Each `use_` method finds a node, and records what the layer relied on to find it.
+fn Tree.use_target(edit self, layer: Id<Layer>, target: Target) -> Id<Node>? {
+  match target {
+    :label(label) => @use_label(layer, label)
+    :path(steps) => {
+      var node = @root
+      for step in steps { node = try @use_child(layer, node, step) }
+      node
+    }
   }
 }
 
-fn Tree.find_or_add_child(edit self, parent: Id<Node>, name: Str) -> Id<Node> fails Conflict {
-  if @find_child(parent, name) is some(existing) { return existing }
+// The label and its node may have come from different layers, and this references both.
+fn Tree.use_label(edit self, layer: Id<Layer>, name: Str) -> Id<Node>? {
+  label = try @labels.find(name)
+  node = try @node_labels.owner_of(label)
+  _ = @label_uses.add(layer, label, ())
+  _ = @node_uses.add(layer, node, ())
+  node
+}
 
-  depth = @node(parent).depth
-  if depth >= max_node_depth { fail Conflict.too_deep }
-  child = @nodes.add(Place { parent, name }, Node { name, depth: depth + 1 })
-    else panic("the parent had no child of that name")
-  @children.put(parent, child)
+fn Tree.use_child(edit self, layer: Id<Layer>, parent: Id<Node>, name: Str) -> Id<Node>? {
+  child = try @find_child(parent, name)
+  _ = @node_uses.add(layer, child, ())
   child
 }
 
-fn Tree.add_label(edit self, node: Id<Node>, name: Str) fails Conflict {
-  if @find_by_label(name) is some(holder) {
+fn Tree.add_nodes_and_labels(edit self, layer: Id<Layer>, node: Id<Node>, block: Block)
+    fails Conflict {
+  for label in block.labels { @add_label(layer, node, label) }
+  for child in block.children {
+    child_node = @use_child(layer, node, child.name) else @add_child(layer, node, child.name)
+    @add_nodes_and_labels(layer, child_node, child.block)
+  }
+}
+
+fn Tree.add_child(edit self, layer: Id<Layer>, parent: Id<Node>, name: Str) -> Id<Node>
+    fails Conflict {
+  depth = @node(parent).depth
+  if depth >= max_node_depth { fail Conflict.too_deep }
+
+  child = @nodes.add(Place { parent, name }, Node { name, depth: depth + 1 })
+    else panic("the parent had no child of that name")
+  @children.put(parent, child)
+  @layer_nodes.put(layer, child)
+  child
+}
+
+fn Tree.add_label(edit self, layer: Id<Layer>, node: Id<Node>, name: Str) fails Conflict {
+  if @use_label(layer, name) is some(holder) {
     if holder != node { fail Conflict.label_taken(name, @path_of(holder)) }
     return
   }
 
   label = @labels.add(name, Label { name }) else panic("every label is on a node")
   @node_labels.put(node, label)
+  @layer_labels.put(layer, label)
 }
 
-fn Tree.set_properties(edit self, node: Id<Node>, block: Block) fails Conflict {
-  for property in block.properties { @set_property(node, property.name, property.value) }
+fn Tree.set_properties(edit self, layer: Id<Layer>, node: Id<Node>, block: Block) fails Conflict {
+  for property in block.properties { @set_property(layer, node, property) }
   for child in block.children {
     child_node = @find_child(node, child.name) else panic("the nodes were added first")
-    @set_properties(child_node, child.block)
+    @set_properties(layer, child_node, child.block)
   }
 }
 
-fn Tree.set_property(edit self, node: Id<Node>, name: Str, assigned: Frozen<Value>) fails Conflict {
-  for label in assigned.labels() {
-    if @find_by_label(label) is none { fail Conflict.unresolved(label) }
+fn Tree.set_property(edit self, layer: Id<Layer>, node: Id<Node>, property: Property)
+    fails Conflict {
+  for label in property.value.labels() {
+    if @use_label(layer, label) is none { fail Conflict.unresolved(label) }
   }
 
-  @nodes.at(node).properties[name] = assigned
+  @nodes.at(node).properties[property.name] = property.value
+}
+
+// Returns the labels and nodes that were added by the layer `maker` and are referenced by the layer
+// `user`.
+pub fn Tree.references(self, user: Str, maker: Str) -> List<Reference> {
+  user_layer = @layers.find(user) else panic("the user is a layer of this tree")
+  maker_layer = @layers.find(maker) else panic("the maker is a layer of this tree")
+
+  var found = List<Reference>()
+  for label in @label_uses.rights_of(user_layer) {
+    if @layer_labels.owner_of(label) == maker_layer { found.push(:label(label)) }
+  }
+
+  for node in @node_uses.rights_of(user_layer) {
+    if @layer_nodes.owner_of(node) == maker_layer { found.push(:node(node)) }
+  }
+
+  found
+}
+
+pub fn Tree.describe(self, reference: Reference) -> Text {
+  match reference {
+    :label(label) => "label {@labels.at(label).name}"
+    :node(node) => "node {@path_of(node)}"
+  }
 }

@@ -1,9 +1,10 @@
 import ./dump
 import ./helpers { flat_dump }
 
+// Each layer is named by its position.
 fn tree_of(sources: [Str]) -> Tree {
   var tree = Tree.new()
-  for source in sources { tree = tree.with_overlay(overlay.parse(source)) }
+  for at, source in sources { tree = tree.with_overlay("{at}", overlay.parse(source)) }
   tree
 }
 
@@ -48,4 +49,27 @@ test "a dump of the whole tree reads back as the same tree" {
   text = dump.subtree(tree, tree.root)
   again = tree_of([text])
   expect dump.subtree(again, again.root) == text
+}
+
+fn Tree.described(self, user: Str, maker: Str) -> Text {
+  @references(user, maker).map(reference => @describe(reference)).join(", ")
+}
+
+test "every way of naming a label or a node is a reference to it" {
+  (source, expected) = each(
+    (`&i2c0 { };`, "label i2c0, node /soc/i2c@0"),
+    (`/ { p = <&i2c0>; };`, "label i2c0, node /soc/i2c@0"),
+    (`/ { p = &i2c0; p; };`, "label i2c0, node /soc/i2c@0"),
+    (`&{/soc/i2c@0} { };`, "node /soc, node /soc/i2c@0"),
+    (`/ { soc { spi { }; }; };`, "node /soc"),
+    (`/ { soc { i2c0: i2c@0 { }; }; };`, "label i2c0, node /soc, node /soc/i2c@0"),
+    (`/ { p = "&i2c0"; own: soc2 { q = &own; }; };`, ""),
+  )
+  expect tree_of([base, source]).described("1", "0") == expected
+}
+
+test "a label that one layer put on another's node leads to both" {
+  tree = tree_of([base, `bus: &{/soc} { };`, `&bus { };`])
+  expect tree.described("2", "1") == "label bus"
+  expect tree.described("2", "0") == "node /soc"
 }
