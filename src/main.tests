@@ -118,6 +118,70 @@ test "of the shells that claim one label at once, just one gets it" with scenari
   })
 }
 
+test "an unload is refused until the later overlays that reference it are gone" with scenarios {
+  with_server(() => {
+    untouched = send("a", "dump\n")
+    expect load("a", "sensor", sensor) == ok
+    expect load("b", "alarm", `/ { alarm { source = <&temp>; }; };`) == ok
+    expect load("b", "unrelated", `&gpio0 { used; };`) == ok
+    expect load("c", "tuning", `&{/soc/i2c@2000/sensor@48} { rate = <4>; };`) == ok
+
+    before = send("a", "list\ndump\n")
+    since = checkpoint()
+    expect send("a", "unload sensor\n") == "refused: it's referenced by alarm, tuning\n.\n"
+    expect since.was_logged(
+      `unload refused overlay="sensor" reason="it's referenced by alarm, tuning"`
+    )
+    expect send("a", "list\ndump\n") == before
+    expect send("b", "why sensor\n").lines() == [
+      "ok",
+      "alarm references label temp",
+      "alarm references node /soc/i2c@2000/sensor@48",
+      "tuning references node /soc/i2c@2000/sensor@48",
+      ".",
+    ]
+
+    expect send("a", "unload alarm\nunload sensor\n")
+      == ok + "refused: it's referenced by tuning\n.\n"
+    expect send("a", "unload tuning\nwhy sensor\nunload sensor\nunload unrelated\n") == ok.repeat(4)
+    expect since.was_logged(`unloaded overlay="sensor"`)
+    expect send("a", "dump\n") == untouched
+  })
+}
+
+test "only a loaded overlay can be unloaded or asked about" with scenarios {
+  name = each("sensor", base_layer)
+  with_server(() => {
+    expect send("a", "unload {name}\n") == "refused: no overlay of that name is loaded\n.\n"
+    expect send("a", "why {name}\n") == "error: no overlay of that name is loaded\n.\n"
+  })
+}
+
+test "why counts the references that it doesn't spell out" with scenarios {
+  with_server(() => {
+    nodes = `/ { a { }; b { }; c { }; d { }; e { }; f { }; g { }; };`
+    expect load("a", "first", nodes) == ok and load("a", "second", nodes) == ok
+    expect send("a", "why first\n").ends_with("node /e\nsecond references 2 more\n.\n")
+  })
+}
+
+test "when an unload races a load that references it, just one of them succeeds" with scenarios {
+  with_server(() => {
+    expect load("a", "sensor", sensor) == ok
+    requests = ["unload sensor\n", "load alarm\n/ \{ source = <&temp>; };\n.\n", "dump\n"]
+    replies = simulate(only: [], () => tasks.map_index(3, i => send("shell-{i}", requests[i])))
+    if replies[0] == ok {
+      expect replies[1] == "refused: there is no label temp\n.\n"
+      expect send("a", "list\n") == ok
+    } else {
+      expect replies[0] == "refused: it's referenced by alarm\n.\n" and replies[1] == ok
+      expect send("a", "list\n") == "ok\nsensor\nalarm\n.\n"
+    }
+
+    expect replies[2].contains("temp:") or not replies[2].contains("&temp")
+  })
+}
+
 test "quit closes the connection, and so does a line that isn't a command" with scenarios {
   with_server(() => {
     goodbye = write_bytes("a", "quit\ndump\n", 1s)

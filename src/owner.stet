@@ -2,10 +2,13 @@
 import logging
 import tasks
 import server/mailbox
-import ./board { Board, Loaded }
+import ./board { Board, Loaded, UnloadRefusal }
 import ./dump
 import ./overlay { Target }
 import ./protocol { Request }
+
+// How many of one overlay's references `why` spells out.
+const max_listed_references = 5
 
 pub shared port Requests = mailbox.Mailbox<Request, Text>
 
@@ -30,6 +33,8 @@ pub fn serve(take start: Board) {
 fn answer(edit current: Board, request: Request) -> Text {
   match request {
     :load(added) => load(edit current, added)
+    :unload(name) => unload(edit current, name)
+    :why(name) => explain(current, name)
     :list => protocol.ok(current.overlays.map(each => "{each.name}\n").join(""))
     :dump(target) => dump_subtree(current, target)
   }
@@ -45,6 +50,34 @@ fn load(edit current: Board, added: Loaded) -> Text {
 pub fn refuse_load(name: Str, reason: Str) -> Text {
   logging.warn("load refused", [("overlay", "{name}"), ("reason", "{reason}")])
   protocol.refused(reason)
+}
+
+fn unload(edit current: Board, name: Str) -> Text {
+  current.unload(name) catch refusal {
+    logging.warn("unload refused", [("overlay", "{name}"), ("reason", "{refusal.text()}")])
+    return protocol.refused(refusal.text())
+  }
+
+  logging.info("unloaded", [("overlay", "{name}")])
+  protocol.ok("")
+}
+
+// Lists the references that would have an unload refused.
+fn explain(current: Board, name: Str) -> Text {
+  position = current.position_of(name) else return protocol.trouble(UnloadRefusal.not_loaded.text())
+
+  var lines = ""
+  for blocker in current.blockers(position) {
+    references = current.live.references(blocker, name)
+    for reference in references.first_items(max_listed_references) {
+      lines.add("{blocker} references {current.live.describe(reference)}\n")
+    }
+
+    unlisted = references.size - max_listed_references
+    if unlisted > 0 { lines.add("{blocker} references {unlisted} more\n") }
+  }
+
+  protocol.ok(lines)
 }
 
 fn dump_subtree(current: Board, target: Target) -> Text {

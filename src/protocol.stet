@@ -2,7 +2,7 @@
 import ./board { Loaded }
 import ./overlay { Target }
 
-pub type Request = load(Loaded) | list | dump(Target)
+pub type Request = load(Loaded) | unload(name: Text) | why(name: Text) | list | dump(Target)
 
 // A reply is a status line, any further lines, and then a line with just a dot.
 pub fn ok(body: Str) -> Text { "ok\n{body}.\n" }

@@ -20,7 +20,8 @@ pub const options: listener.Options = listener.Options {
   limits: tasks.Limits { cpu: :per_slice(10s), memory: 256 << 20 },
 }
 
-const usage = "not a command; use load NAME, list, dump [PATH or &LABEL] or quit"
+const usage =
+  "not a command; use load NAME, unload NAME, why NAME, list, dump [PATH or &LABEL] or quit"
 
 pub fn handle_connection(edit connection: listener.Connection) {
   loop {
@@ -29,6 +30,8 @@ pub fn handle_connection(edit connection: listener.Connection) {
     reply = match line.words().list() {
       [] => continue
       ["load", name] => load(edit connection, name)
+      ["unload", name] => ask_owner(:unload(name))
+      ["why", name] => ask_owner(:why(name))
       ["list"] => ask_owner(:list)
       ["dump"] => ask_owner(:dump(:path([])))
       ["dump", word] => match overlay.parse_target(word) {
