@@ -2,13 +2,29 @@
 import ./overlay { Overlay }
 import ./tree { Conflict, Tree }
 
-pub data Loaded { name: Text, contents: Frozen<Overlay> }
+// These bound the server's memory, and the time that it takes to build the tree again.
+pub const max_overlays = 1000
+pub const max_total_size = 4 << 20
+
+pub data Loaded { name: Text, source_size: Size, contents: Frozen<Overlay> }
 
 // The large parts are frozen, so a Board is cheap to copy.
 pub type Board {
   base: Frozen<Tree>,
   pub readonly overlays: List<Loaded> = [],  // in the order they were loaded
   pub readonly live: Frozen<Tree>,
+}
+
+pub type LoadRefusal = too_many | too_large | conflict(Conflict)
+
+pub LoadRefusal is Shown {
+  fn text(self) -> Text {
+    match self {
+      :too_many => "at most {max_overlays} overlays may be loaded"
+      :too_large => "the loaded overlays may have at most {max_total_size} bytes in all"
+      :conflict(conflict) => conflict.text()
+    }
+  }
 }
 
 pub type UnloadRefusal = not_loaded | referenced(by_overlays: List<Text>)
@@ -27,9 +43,18 @@ pub fn Board.new(take tree: Tree) -> Board {
   Board { base, live: base }
 }
 
-pub fn Board.load(edit self, take added: Loaded) fails Conflict {
+pub fn Board.load(edit self, take added: Loaded) fails LoadRefusal {
+  if @overlays.size >= max_overlays { fail LoadRefusal.too_many }
+  if @overlays.sum(each => each.source_size) + added.source_size > max_total_size {
+    fail LoadRefusal.too_large
+  }
+
   draft = copy @live.value  // A conflict can turn up halfway through.
-  @live = Frozen.of(draft.with_overlay(added.name, added.contents.value))
+  grown = draft.with_overlay(added.name, added.contents.value) catch e {
+    fail LoadRefusal.conflict(e)
+  }
+
+  @live = Frozen.of(grown)
   @overlays.push(added)
 }
 

@@ -1,7 +1,7 @@
 import ./helpers { flat_dump }
 
 fn Board.load_source(edit self, name: Str, source: Str) {
-  @load(Loaded { name, contents: Frozen.of(overlay.parse(source)) })
+  @load(Loaded { name, source_size: source.size, contents: Frozen.of(overlay.parse(source)) })
 }
 
 test "a property has the value from the latest overlay that's still loaded" {
@@ -33,4 +33,16 @@ test "an unload frees the overlay's name and labels" {
   board.load_source("a", `/ { led: green { }; };`)
   expect board.overlays.map(each => copy each.name) == ["b", "a"]
   expect flat_dump(board.live.value) == `/ { other { }; led: green { }; };`
+}
+
+test "a full board refuses a load until there's room" {
+  var board = Board.new(Tree.new())
+  board.load_source("large", " ".repeat(max_total_size))
+  expect board.load_source("small", " ") fails :too_large
+  board.unload("large")
+
+  for number in 0..max_overlays { board.load_source("{number}", " ") }
+  expect board.load_source("extra", " ") fails :too_many
+  board.unload("0")
+  board.load_source("extra", " ")
 }

@@ -123,7 +123,12 @@ fn compare(steps: [Step]) -> Map<Text, Int> {
     match step {
       :load(name, edits) => {
         source = edits.map(each => each.source()).join("\n")
-        added = Loaded { name: name.name, contents: Frozen.of(overlay.parse(source)) }
+        added = Loaded {
+          name: name.name,
+          source_size: source.size,
+          contents: Frozen.of(overlay.parse(source)),
+        }
+
         longer = loaded + [(name, edits)]
         if loaded.all(each => each.0 != name) and model_tree(longer) is not none {
           actual.load(added)

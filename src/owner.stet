@@ -21,7 +21,10 @@ pub fn serve(take start: Board) {
       answered = answer(edit draft, request)
       (draft, answered)
     }) catch report {
-      logging.error("a request was stopped", [("reason", "{report}")])
+      logging.error("a request was stopped", [
+        ("request", "{request.summary()}"),
+        ("reason", "{report}"),
+      ])
       return protocol.trouble("the server couldn't do that, and nothing has changed")
     }
 

@@ -4,6 +4,16 @@ import ./overlay { Target }
 
 pub type Request = load(Loaded) | unload(name: Text) | why(name: Text) | list | dump(Target)
 
+pub fn Request.summary(self) -> Text {
+  match self {
+    :load(added) => "load {added.name}"
+    :unload(name) => "unload {name}"
+    :why(name) => "why {name}"
+    :list => "list"
+    :dump(target) => "dump {target.text()}"
+  }
+}
+
 // A reply is a status line, any further lines, and then a line with just a dot.
 pub fn ok(body: Str) -> Text { "ok\n{body}.\n" }
 

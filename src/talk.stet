@@ -61,7 +61,7 @@ fn load(edit connection: listener.Connection, name: Str) -> Text {
     return owner.refuse_load(name, "line {e.line}, column {e.column}: {e.message}")
   }
 
-  ask_owner(:load(Loaded { name, contents: Frozen.of(contents) }))
+  ask_owner(:load(Loaded { name, source_size: source.size, contents: Frozen.of(contents) }))
 }
 
 // Reads up to the line with just a dot. Returns none if the text is too large, but still reads all

@@ -12,9 +12,23 @@ fn main() {
     else panic("the server didn't start")
   if Exec.stream(server, :output)?.next() is none { panic("the server didn't start") }
 
-  client = net.connect("127.0.0.1", port)
-  client.add("dump\n".bytes)
-  if not (client.next() else []).starts_with("ok\n") { panic("no dump") }
+  // A hundred shells compete for ten labels.
+  var clients = List<net.Conn>(), loaded = 0
+  for _ in 0..100 { clients.push(net.connect("127.0.0.1", port)) }
+  for at, client in clients {
+    client.add("load o{at}\n/ \{ led{at % 10}: led@{at} \{ }; };\n.\n".bytes)
+  }
+
+  for client in clients {
+    reply = client.next() else panic("no reply")
+    if reply == "ok\n.\n" {
+      loaded += 1
+    } else if not reply.starts_with("refused: the label led") {
+      panic("an unexpected reply")
+    }
+  }
+
+  if loaded != 10 { panic("each label should go to just one shell") }
 
   // On Windows, :term is a kill.
   stopped = exec.stop(server, :term, 10s)

@@ -1,0 +1,131 @@
+#!/usr/bin/env python3
+"""Runs the largest inputs that the limits allow through the built server.
+
+A development build checks all of an IdMap at each addition, which takes minutes for the largest
+trees. So those have 2,000 nodes to an overlay, unless slow/largest.sh passes --all-nodes.
+"""
+import itertools
+import os
+import socket
+import string
+import subprocess
+import sys
+
+MAX_SOURCE = 1 << 20
+PORT = int(os.environ["PORT"])
+SHORT_NAMES = ["".join(letters) for letters in itertools.product(string.ascii_letters, repeat=3)]
+ALL_NODES = "--all-nodes" in sys.argv
+LEAVES = SHORT_NAMES + [f"{name}0" for name in SHORT_NAMES[:29_000]]  # about as many as fit
+if not ALL_NODES:
+    LEAVES = LEAVES[:2000]
+
+
+class Shell:
+    def __init__(self):
+        self.stream = socket.create_connection(("127.0.0.1", PORT), timeout=120).makefile("rw")
+
+    def ask(self, request):
+        """Returns the lines of the reply, without the final dot."""
+        self.stream.write(request + "\n")
+        self.stream.flush()
+        lines = []
+        while (line := self.stream.readline()) != ".\n":
+            assert line, "the server closed the connection"
+            lines.append(line[:-1])
+        return lines
+
+    def load(self, name, source):
+        return self.ask(f"load {name}\n{source}\n.")
+
+
+def padded(source):
+    """Brings a source to the largest size, counting its last newline."""
+    assert len(source) < MAX_SOURCE
+    return source.ljust(MAX_SOURCE - 1)
+
+
+def many_nodes(top):
+    """Returns an overlay of the largest size, with its leaves at the greatest depth."""
+    leaves = "".join(f"{name}{{}};" for name in LEAVES)
+    return padded(f"/{{{top}{{" + "n{" * 30 + leaves + "};" * 32)
+
+
+def oversized_overlays(shell):
+    too_large = [f"refused: an overlay may have at most {MAX_SOURCE} bytes"]
+    assert shell.load("a", " " * MAX_SOURCE) == too_large
+    assert shell.load("a", "x" * (3 * MAX_SOURCE) + "\nquit") == too_large
+    assert shell.load("a", "quit\n" * MAX_SOURCE) == too_large
+    assert shell.ask("list") == ["ok"]
+
+
+def most_nodes(shell):
+    untouched = shell.ask("dump")
+    for name in "abc":
+        assert shell.load(name, many_nodes(name)) == ["ok"]
+    assert shell.load("user", many_nodes("a")) == ["ok"]
+    assert shell.load("extra", "")[0].startswith("refused: the loaded overlays may have at most")
+
+    node_count = len(LEAVES) + 31
+    assert len(shell.ask("dump")) == 1 + 2 * (1 + 4 * node_count)
+    assert shell.ask("unload a") == ["refused: it's referenced by user"]
+    assert shell.ask("why a")[-1] == f"user references {node_count - 5} more"
+    for name in ["b", "user", "a", "c"]:
+        assert shell.ask(f"unload {name}") == ["ok"]
+    assert shell.ask("dump") == untouched
+
+
+def most_overlays(shell):
+    users = [str(number).ljust(128, "x") for number in range(999)]
+    assert shell.load("first", "/ { hub: hub { }; };") == ["ok"]
+    for name in users:
+        assert shell.load(name, f"&hub {{ {name} {{ }}; }};") == ["ok"]
+    assert shell.load("extra", "") == ["refused: at most 1000 overlays may be loaded"]
+    assert shell.ask("unload first") == ["refused: it's referenced by " + ", ".join(users)]
+    assert len(shell.ask("why first")) == 1 + 2 * len(users)
+    assert shell.ask(f"unload {users[0]}") == ["ok"]
+    assert shell.ask("list") == ["ok", "first", *users[1:]]
+
+
+def longest_values(shell):
+    for name, item in [("numbers", "0 "), ("references", "&r"), ("parts", ">,<")]:
+        source = padded(f"r: /{{{name}=<" + item * ((MAX_SOURCE - 30) // len(item)) + ">;};")
+        assert shell.load(name, source) == ["ok"]
+    assert shell.load("flags", padded("/{" + "f;" * (MAX_SOURCE // 2 - 3) + "};")) == ["ok"]
+    assert shell.ask("dump")[3].count("&r") == (MAX_SOURCE - 30) // 2
+    for name in ["flags", "parts", "references", "numbers"]:
+        assert shell.ask(f"unload {name}") == ["ok"]
+
+
+def out_of_memory(shell):
+    """Loads until the owner runs out of memory, which mustn't cost it the tree."""
+    loaded = []
+    for name in "abcd":
+        reply = shell.load(name, many_nodes(name))
+        if reply != ["ok"]:
+            break
+        loaded.append(name)
+    assert reply == ["error: the server couldn't do that, and nothing has changed"]
+    assert loaded and shell.ask("list") == ["ok", *loaded]
+    for name in reversed(loaded):
+        assert shell.ask(f"unload {name}") == ["ok"]
+
+
+def run(scenario, options=(), settings=()):
+    command = [os.environ["PROGRAM"], "--listen", f"127.0.0.1:{PORT}", *options]
+    server = subprocess.Popen(command, stdout=subprocess.PIPE, env={**os.environ, **dict(settings)})
+    try:
+        assert server.stdout.readline().startswith(b"listening")
+        scenario(Shell())
+    finally:
+        server.kill()
+        server.wait()
+
+
+with open("base.dts", "w") as base:
+    base.write(many_nodes("base") + "\n")
+run(oversized_overlays)
+run(most_nodes, options=["--base", "base.dts"])
+run(most_overlays)
+run(longest_values)
+if ALL_NODES:
+    run(out_of_memory, settings=[("STET_MEMORY", "300M")])
