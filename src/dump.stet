@@ -22,6 +22,7 @@ fn write_node(edit out: Text, live: Tree, id: Id<Node>, indent: Str) {
     out.add(";\n")
   }
 
+  // allow(may-not-terminate): a tree is at most max_node_depth deep.
   for child in live.children_of(id) { write_node(edit out, live, child, inner) }
   out.add("{indent}};\n")
 }

@@ -115,6 +115,7 @@ fn parse_block(edit input: Scanner, take labels: List<Text>, depth: Int) -> Bloc
     child_labels = parse_labels(edit input)
     name = parse_name(edit input)
     if input.skip_to_token() == '{' or not child_labels.is_empty() {
+      // allow(may-not-terminate): the depth is checked above.
       block.children.push(Child { name, block: parse_block(edit input, child_labels, depth + 1) })
     } else {
       assigned = if input.eat_token("=") { value.parse(edit input) } else { Value { parts: [] } }

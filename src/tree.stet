@@ -33,6 +33,46 @@ pub type Tree {
   node_uses: ManyToMany<Layer, Node, ()> = ManyToMany.new(),
   label_uses: ManyToMany<Layer, Label, ()> = ManyToMany.new(),
 }
+  // No link dangles.
+  claim @nodes.has(@root)
+  claim @children.joins(@nodes.by_id, @nodes.by_id)
+  claim @node_labels.joins(@nodes.by_id, @labels.by_id)
+  claim @layer_nodes.joins(@layers.by_id, @nodes.by_id)
+  claim @layer_labels.joins(@layers.by_id, @labels.by_id)
+  claim @node_uses.joins(@layers.by_id, @nodes.by_id)
+  claim @label_uses.joins(@layers.by_id, @labels.by_id)
+
+  // Every label is on a node, and is found by its own name and no other.
+  claim every id: Id<Label> {
+    if @labels.get(id) is some(label) {
+      @labels.find(label.name) == id and @node_labels.owner_of(id) is not none
+    }
+  }
+  claim every name: Text {
+    if @labels.find(name) is some(id) { @labels.get(id)?.name == name }
+  }
+
+  // Every reference resolves to a label that exists.
+  claim every id: Id<Node> {
+    if @nodes.get(id) is some(node) {
+      every _, assigned in node.properties {
+        every label: Text {
+          if assigned.refers_to(label) { @labels.find(label) is not none }
+        }
+      }
+    }
+  }
+
+pub proof fn no_two_nodes_share_a_label(tree: Tree, a: Id<Node>, b: Id<Node>, label: Text) {
+  claim if tree.labels_of(a).has(label) and tree.labels_of(b).has(label) { a == b }
+}
+
+// Ids that were valid in the earlier tree are valid in this one.
+spec fn Tree.grew_from(self, earlier: Tree) -> Bool {
+  (every node: Id<Node> {
+    if earlier.nodes.has(node) { @nodes.has(node) }
+  }) and identical(@layers, earlier.layers)
+}
 
 // A node is found by its parent and its name. Only the root has no parent.
 data Place { parent: Id<Node>?, name: Text }
@@ -74,6 +114,8 @@ pub fn Tree.labels_of(self, node: Id<Node>) -> List<Text> {
 
 pub fn Tree.path_of(self, node: Id<Node>) -> Text {
   parent = @children.owner_of(node) else return "/"
+
+  // allow(may-not-terminate): a parent is one level nearer the root.
   "{if parent == @root { "" } else { @path_of(parent) }}/{@node(node).name}"
 }
 
@@ -116,6 +158,10 @@ pub fn Tree.with_overlay(take self, name: Str, applied: Overlay) -> Tree fails C
 
 // Each `use_` method finds a node, and records what the layer relied on to find it.
 fn Tree.use_target(edit self, layer: Id<Layer>, target: Target) -> Id<Node>? {
+  proved require @layers.has(layer)
+  claim @grew_from(old self)
+  claim if result is some(node) { @nodes.has(node) }
+
   match target {
     :label(label) => @use_label(layer, label)
     :path(steps) => {
@@ -128,6 +174,8 @@ fn Tree.use_target(edit self, layer: Id<Layer>, target: Target) -> Id<Node>? {
 
 // The label and its node may have come from different layers, and this references both.
 fn Tree.use_label(edit self, layer: Id<Layer>, name: Str) -> Id<Node>? {
+  proved require @layers.has(layer)
+
   label = try @labels.find(name)
   node = try @node_labels.owner_of(label)
   _ = @label_uses.add(layer, label, ())
@@ -136,6 +184,8 @@ fn Tree.use_label(edit self, layer: Id<Layer>, name: Str) -> Id<Node>? {
 }
 
 fn Tree.use_child(edit self, layer: Id<Layer>, parent: Id<Node>, name: Str) -> Id<Node>? {
+  proved require @layers.has(layer)
+
   child = try @find_child(parent, name)
   _ = @node_uses.add(layer, child, ())
   child
@@ -143,6 +193,9 @@ fn Tree.use_child(edit self, layer: Id<Layer>, parent: Id<Node>, name: Str) -> I
 
 fn Tree.add_nodes_and_labels(edit self, layer: Id<Layer>, node: Id<Node>, block: Block)
     fails Conflict {
+  proved require @layers.has(layer) and @nodes.has(node)
+  claim @grew_from(old self)
+
   for label in block.labels { @add_label(layer, node, label) }
   for child in block.children {
     child_node = @use_child(layer, node, child.name) else @add_child(layer, node, child.name)
@@ -152,6 +205,10 @@ fn Tree.add_nodes_and_labels(edit self, layer: Id<Layer>, node: Id<Node>, block:
 
 fn Tree.add_child(edit self, layer: Id<Layer>, parent: Id<Node>, name: Str) -> Id<Node>
     fails Conflict {
+  proved require @layers.has(layer) and @nodes.has(parent)
+  claim @grew_from(old self)
+  claim if succeeds { @nodes.has(result) }
+
   depth = @node(parent).depth
   if depth >= max_node_depth { fail Conflict.too_deep }
 
@@ -163,6 +220,9 @@ fn Tree.add_child(edit self, layer: Id<Layer>, parent: Id<Node>, name: Str) -> I
 }
 
 fn Tree.add_label(edit self, layer: Id<Layer>, node: Id<Node>, name: Str) fails Conflict {
+  proved require @layers.has(layer) and @nodes.has(node)
+  claim @grew_from(old self)
+
   if @use_label(layer, name) is some(holder) {
     if holder != node { fail Conflict.label_taken(name, @path_of(holder)) }
     return
@@ -174,6 +234,9 @@ fn Tree.add_label(edit self, layer: Id<Layer>, node: Id<Node>, name: Str) fails 
 }
 
 fn Tree.set_properties(edit self, layer: Id<Layer>, node: Id<Node>, block: Block) fails Conflict {
+  proved require @layers.has(layer) and @nodes.has(node)
+  claim @grew_from(old self)
+
   for property in block.properties { @set_property(layer, node, property) }
   for child in block.children {
     child_node = @find_child(node, child.name) else panic("the nodes were added first")
@@ -183,7 +246,13 @@ fn Tree.set_properties(edit self, layer: Id<Layer>, node: Id<Node>, block: Block
 
 fn Tree.set_property(edit self, layer: Id<Layer>, node: Id<Node>, property: Property)
     fails Conflict {
-  for label in property.value.labels() {
+  proved require @layers.has(layer) and @nodes.has(node)
+  claim @grew_from(old self)
+
+  referenced = property.value.labels()
+  for at, label in referenced {
+    invariant every done in referenced[..at] { @labels.find(done) is not none }
+
     if @use_label(layer, label) is none { fail Conflict.unresolved(label) }
   }
 

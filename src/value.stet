@@ -11,8 +11,24 @@ pub type Part = string(Text) | cells(List<Cell>) | bytes(List<u8>) | reference(T
 // A flag, such as `wakeup-source;`, has no parts.
 pub data Value { parts: List<Part> }
 
+pub spec fn Value.refers_to(self, label: Str) -> Bool {
+  any part in @parts { part.refers_to(label) }
+}
+
+spec fn Part.refers_to(self, label: Str) -> Bool {
+  match self {
+    :reference(name) => name == label
+    :cells(cells) => any cell in cells { cell is :reference(name) and name == label }
+    :string(_) | :bytes(_) => false
+  }
+}
+
 // Returns the labels that the value refers to.
 pub fn Value.labels(self) -> List<Text> {
+  claim every label: Text {
+    if @refers_to(label) { result.has(label) }
+  }
+
   var labels = List<Text>()
   for part in @parts {
     match part {
