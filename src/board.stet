@@ -14,6 +14,16 @@ pub type Board {
   pub readonly overlays: List<Loaded> = [],  // in the order they were loaded
   pub readonly live: Frozen<Tree>,
 }
+  // The live tree is always what loading these overlays onto the base, in order, would give.
+  claim identical(after_loading(@base.value, @overlays), some(@live.value))
+
+// This is none if one of the loads would be refused.
+spec fn after_loading(base: Tree, overlays: [Loaded]) -> Tree? {
+  last = overlays.last() else return base
+  earlier = try after_loading(base, overlays[..overlays.size - 1])
+  if earlier.with_overlay(last.name, last.contents.value) returns tree { return tree }
+  none
+}
 
 pub type LoadRefusal = too_many | too_large | conflict(Conflict)
 
@@ -44,6 +54,11 @@ pub fn Board.new(take tree: Tree) -> Board {
 }
 
 pub fn Board.load(edit self, take added: Loaded) fails LoadRefusal {
+  claim if fails { identical(self, old self) }
+  claim if succeeds {
+    identical(@overlays, old @overlays + [added]) and identical(@base, old @base)
+  }
+
   if @overlays.size >= max_overlays { fail LoadRefusal.too_many }
   if @overlays.sum(each => each.source_size) + added.source_size > max_total_size {
     fail LoadRefusal.too_large
@@ -60,6 +75,17 @@ pub fn Board.load(edit self, take added: Loaded) fails LoadRefusal {
 
 // The tree is built again from the base, so there's no undoing to get wrong.
 pub fn Board.unload(edit self, name: Str) fails UnloadRefusal {
+  claim if fails { identical(self, old self) }
+  claim identical(@base, old @base)
+  claim match (old self).position_of(name) {
+    none => fails :not_loaded
+    some(at) => if (old self).blockers(at).is_empty() {
+      succeeds and identical(@overlays, (old @overlays)[..at] + (old @overlays)[at + 1..])
+    } else {
+      fails :referenced(names) and names == (old self).blockers(at)
+    }
+  }
+
   position = @position_of(name) else fail UnloadRefusal.not_loaded
   blockers = @blockers(position)
   if not blockers.is_empty() { fail UnloadRefusal.referenced(blockers) }
@@ -73,12 +99,22 @@ pub fn Board.unload(edit self, name: Str) fails UnloadRefusal {
 }
 
 pub fn Board.position_of(self, name: Str) -> Size? {
+  claim match result {
+    some(at) => at < @overlays.size and @overlays[at].name == name
+    none => every each in @overlays { each.name != name }
+  }
+
   @overlays.find_where(each => each.name == name)
 }
 
 // Returns the names of the later overlays that reference the one at this position, oldest first.
 pub fn Board.blockers(self, position: Size) -> List<Text> {
   require position < @overlays.size
+  claim every name: Text {
+    result.has(name) == any later in @overlays[position + 1..] {
+      later.name == name and @live.refers(name, @overlays[position].name)
+    }
+  }
 
   var names = List<Text>()
   for later in @overlays[position + 1..] {
@@ -91,7 +127,14 @@ pub fn Board.blockers(self, position: Size) -> List<Text> {
 }
 
 fn replay(base: Tree, overlays: [Loaded]) -> Tree fails Conflict {
+  claim if succeeds { identical(after_loading(base, overlays), some(result)) }
+
   var tree = copy base
-  for each in overlays { tree = tree.with_overlay(each.name, each.contents.value) }
+  for at, each in overlays {
+    invariant identical(after_loading(base, overlays[..at]), some(tree))
+
+    tree = tree.with_overlay(each.name, each.contents.value)
+  }
+
   tree
 }

@@ -259,22 +259,29 @@ fn Tree.set_property(edit self, layer: Id<Layer>, node: Id<Node>, property: Prop
   @nodes.at(node).properties[property.name] = property.value
 }
 
+// True if the layer `user` is recorded as referencing a label or a node that `maker` added.
+pub spec fn Tree.refers(self, user: Str, maker: Str) -> Bool {
+  user_layer = @layers.find(user) else return false
+  maker_layer = @layers.find(maker) else return false
+  (any label: Id<Label> {
+    @label_uses.has(user_layer, label) and @layer_labels.owner_of(label) == maker_layer
+  })
+    or (any node: Id<Node> {
+      @node_uses.has(user_layer, node) and @layer_nodes.owner_of(node) == maker_layer
+    })
+}
+
 // Returns the labels and nodes that were added by the layer `maker` and are referenced by the layer
 // `user`.
 pub fn Tree.references(self, user: Str, maker: Str) -> List<Reference> {
+  claim (not result.is_empty()) == @refers(user, maker)
+
   user_layer = @layers.find(user) else panic("the user is a layer of this tree")
   maker_layer = @layers.find(maker) else panic("the maker is a layer of this tree")
 
-  var found = List<Reference>()
-  for label in @label_uses.rights_of(user_layer) {
-    if @layer_labels.owner_of(label) == maker_layer { found.push(:label(label)) }
-  }
-
-  for node in @node_uses.rights_of(user_layer) {
-    if @layer_nodes.owner_of(node) == maker_layer { found.push(:node(node)) }
-  }
-
-  found
+  labels = @label_uses.rights_of(user_layer).filter(id => @layer_labels.owner_of(id) == maker_layer)
+  nodes = @node_uses.rights_of(user_layer).filter(id => @layer_nodes.owner_of(id) == maker_layer)
+  labels.map(id => Reference.label(id)) + nodes.map(id => Reference.node(id))
 }
 
 pub fn Tree.describe(self, reference: Reference) -> Text {
