@@ -17,3 +17,22 @@
 5. No two nodes share a label.
 6. A load or an unload that's refused changes nothing.
 7. However many shells are at work, I never see or build on half of an overlay.
+
+## Other rules
+- An overlay belongs to the board, and stays loaded when its shell disconnects. One whose closing `.`
+  never arrives isn't loaded.
+- An overlay's name has letters, digits and `._+-`, and doesn't start with a dot. Two loaded overlays
+  can't share one.
+- A property has the value from the latest loaded overlay that sets it. A reference in a value that's
+  been replaced still has to resolve and still blocks an unload, since that value can come back.
+- A value may refer to a label that's further down in the same overlay, but a fragment's target has
+  to exist by that point.
+- Repeating a label on the node that already has it is allowed, and references that label.
+- A refusal names only the overlays that reference this one directly.
+- `why` is about the tree as it is now, and keeps no history of refusals. It spells out five
+  references for each overlay, and counts the rest.
+- The log cuts a refusal's reason off at about 1,000 bytes. The client gets all of it.
+- A dump lists labels, properties and children in the order they were first added, and prints cells
+  in hexadecimal.
+- A base tree that can't be read, or that breaks a rule, stops the server with exit code 2.
+- A connection is closed after an hour of silence, or five minutes in the middle of a request.
