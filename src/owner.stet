@@ -14,23 +14,39 @@ pub shared port Requests = mailbox.Mailbox<Request, Text>
 
 pub fn serve(take start: Board) {
   var current = start
-  mailbox.serve(Requests, request => {
-    // The tree isn't saved anywhere, so each request runs on a draft, where a panic can't lose it.
-    (next, reply) = tasks.isolated(() => {
-      var draft = copy current
-      answered = answer(edit draft, request)
-      (draft, answered)
-    }) catch report {
-      logging.error("a request was stopped", [
-        ("request", "{request.summary()}"),
-        ("reason", "{report}"),
-      ])
-      return protocol.trouble("the server couldn't do that, and nothing has changed")
-    }
+  mailbox.serve(Requests, request => handle(edit current, request))
+}
 
-    current = next
-    reply
-  })
+// Carries out one request, and returns its reply. The tree isn't saved anywhere, so the request
+// runs on a draft, where a panic can't lose it.
+pub fn handle(edit current: Board, request: Request) -> Text {
+  claim is_truthful(result, request, old current, current)
+
+  (next, reply) = tasks.isolated(() => {
+    var draft = copy current
+    answered = answer(edit draft, request)
+    (draft, answered)
+  }) catch report {
+    logging.error("a request was stopped", [
+      ("request", "{request.summary()}"),
+      ("reason", "{report}"),
+    ])
+    return protocol.trouble("the server couldn't do that, and nothing has changed")
+  }
+
+  current = next
+  reply
+}
+
+// A load or an unload that's answered with `ok` has been made. Nothing else changes the board.
+spec fn is_truthful(reply: Str, request: Request, earlier: Board, now: Board) -> Bool {
+  match request {
+    :load(added) if reply.starts_with("ok") => identical(now.overlays, earlier.overlays + [added])
+    :unload(name) if reply.starts_with("ok") => any at, each in earlier.overlays {
+      each.name == name and identical(now.overlays, earlier.overlays.without(at))
+    }
+    else => identical(now, earlier)
+  }
 }
 
 fn answer(edit current: Board, request: Request) -> Text {
