@@ -1,206 +1,394 @@
-// Compares the board with a slow, plain model that's written from the spec and shares no code with
-// it. There are only a few names of each kind, so that random overlays often meet.
+// Compares the server's replies with those of a slow, plain model that's written from the spec and
+// shares no code with it. There are only a few names of each kind, so that random overlays often
+// meet.
 import random
 import ./board { Board, Loaded }
-import ./helpers { flat_dump }
 import ./overlay
+import ./owner
+import ./protocol { Request }
 import ./tree { Tree }
 
 type OverlayName = one | two | three | four | five
 type NodeName = a | b | c
-type LabelName = x | y | z
+type LabelName = w | x | y | z
 type PropertyName = p | q
 
-type Start = root | label(LabelName) | top(NodeName) | second(NodeName, NodeName)
-type Setting = number(PropertyName, u8) | reference(PropertyName, LabelName)
+// The parser refuses a longer path, as overlay.tests shows.
+type NodeNames = List<NodeName> where it.size <= 32
+type Start = label(LabelName) | path(NodeNames)
 
-// One fragment. The label and the setting go on the child if there is one, or else on the start.
-data Edit { start: Start, child: NodeName?, label: LabelName?, setting: Setting? }
+// A `quoted` label is only a string, and refers to nothing.
+type Piece = number(u8) | cells(List<LabelName>) | bare(LabelName) | quoted(LabelName)
 
-type Step = load(OverlayName, List<Edit>) | unload(OverlayName)
+data Setting { key: PropertyName, pieces: List<Piece> }
+data Body { labels: List<LabelName>, settings: List<Setting>, children: List<(NodeName, Body)> }
+data Edit { start: Start, body: Body }
 
-fn Edit.source(self) -> Text {
-  target = match @start {
-    :root => "/"
+type Step =
+  | load(OverlayName, List<Edit>)
+  | unload(OverlayName)
+  | why(OverlayName)
+  | list
+  | dump(Start)
+
+fn Start.text(self) -> Text {
+  match self {
     :label(label) => "&{label}"
-    :top(name) => "&\{/{name}}"
-    :second(upper, lower) => "&\{/{upper}/{lower}}"
+    :path(steps) => "/" + steps.map(step => "{step}").join("/")
   }
-
-  prefix = if @label is some(label) { "{label}: " } else { "" }
-  body = match @setting {
-    some(:number(name, number)) => "{name} = <{number}>;"
-    some(:reference(name, label)) => "{name} = <&{label}>;"
-    none => ""
-  }
-
-  child = @child else return "{prefix}{target} \{ {body} };"
-  "{target} \{ {prefix}{child} \{ {body} }; };"
 }
+
+fn Piece.text(self) -> Text {
+  match self {
+    :number(number) => "<0x{Int(number).to_radix(16, 1)}>"
+    :cells(labels) => "<0x7{labels.map(label => " &{label}").join("")}>"
+    :bare(label) => "&{label}"
+    :quoted(label) => "\"&{label}\""
+  }
+}
+
+fn Setting.text(self) -> Text {
+  if @pieces.is_empty() { return "{@key};" }
+  "{@key} = {@pieces.map(piece => piece.text()).join(", ")};"
+}
+
+fn Body.text(self, name: Str) -> Text {
+  var out = @labels.map(label => "{label}: ").join("") + "{name} \{ "
+  for setting in @settings { out.add("{setting.text()} ") }
+  for (child, body) in @children { out.add("{body.text(child.name)} ") }
+  out + "};"
+}
+
+fn source_of(edits: [Edit]) -> Text {
+  edits
+    .map(each => {
+      target = each.start.text()
+      each.body.text(if target.size > 1 and target[0] == '/' { "&\{{target}}" } else { target })
+    })
+    .join("\n")
+}
+
+type Refusal { reason: Text }
 
 // Nodes are known by their paths, and the root's is empty.
 data ModelTree {
-  node_makers: Map<Text, OverlayName> = Map(),
-  labels: Map<LabelName, (Text, OverlayName)> = Map(),
+  node_makers: Map<Text, Text> = Map(),
+  labels: Map<LabelName, (Text, Text)> = Map(),  // each one's path and maker
   properties: Map<(Text, PropertyName), Text> = Map(),
-  references: Set<(OverlayName, OverlayName)> = Set(),  // from the first to the second
+  references: Set<(Text, Text, Text)> = Set(),  // the user, the maker and what's referenced
 }
 
-fn ModelTree.visit(edit self, user: OverlayName, path: Str) -> Text? {
-  if path != "" { @references.add((user, try @node_makers.get(path))) }
+fn ModelTree.visit(edit self, user: Str, path: Str) -> Text? {
+  if path != "" {
+    @references.add((user, try @node_makers.get(path), "node {path}"))
+  }
+
   path
 }
 
-fn ModelTree.visit_label(edit self, user: OverlayName, label: LabelName) -> Text? {
+fn ModelTree.visit_label(edit self, user: Str, label: LabelName) -> Text? {
   (path, maker) = copy (try @labels.get(label))
-  @references.add((user, maker))
+  @references.add((user, maker, "label {label}"))
   @visit(user, path)
 }
 
-// Returns none if any of the overlays would be refused.
-fn model_tree(overlays: [(OverlayName, List<Edit>)]) -> ModelTree? {
-  var model = ModelTree {}
-  for (name, edits) in overlays {
-    var settings = List<(Text, Setting)>()
-    for each in edits {
-      var path: Text = try match each.start {
-        :root => model.visit(name, "")
-        :label(label) => model.visit_label(name, label)
-        :top(top) => model.visit(name, "/{top}")
-        :second(upper, lower) => model.visit(name, "{try model.visit(name, "/{upper}")}/{lower}")
-      }
-
-      if each.child is some(child) {
-        path.add("/{child}")
-        if model.visit(name, path) is none { model.node_makers[path] = name }
-      }
-
-      if each.label is some(label) {
-        if not model.labels.has(label) { model.labels[label] = (path, name) }
-        if model.visit_label(name, label) != path { return none }
-      }
-
-      if each.setting is some(setting) { settings.push((path, setting)) }
+fn ModelTree.visit_start(edit self, user: Str, start: Start) -> Text? {
+  match start {
+    :label(label) => @visit_label(user, label)
+    :path(steps) => {
+      var path = ""
+      for step in steps { path = try @visit(user, "{path}/{step}") }
+      path
     }
+  }
+}
 
-    for (path, setting) in settings {
-      match setting {
-        :number(key, number) => model.properties[(path, key)] = "<0x{Int(number).to_radix(16, 1)}>"
-        :reference(key, label) => {
-          _ = try model.visit_label(name, label)
-          model.properties[(path, key)] = "<&{label}>"
-        }
+// Adds the nodes and labels, and returns the settings, each with its node's path.
+fn ModelTree.open(edit self, user: Str, path: Str, body: Body) -> List<(Text, Setting)> {
+  for label in body.labels {
+    if not @labels.has(label) { @labels[label] = (path, user) }
+    if @visit_label(user, label) is some(holder) and holder != path {
+      fail Refusal {
+        reason: "the label {label} is already on {if holder == "" { "/" } else { holder }}",
       }
     }
   }
 
-  model
+  var settings: List<(Text, Setting)> = body.settings.map(setting => (copy path, copy setting))
+  for (name, inner) in body.children {
+    child = "{path}/{name}"
+    if child.count("/") > 32 { fail Refusal { reason: "nodes may be at most 32 deep" } }
+    if @visit(user, child) is none { @node_makers[child] = user }
+    settings.append(@open(user, child, inner))
+  }
+
+  settings
 }
 
-fn ModelTree.text(self, path: Str) -> Text {
-  var out = ""
+fn ModelTree.apply(edit self, user: Str, edits: [Edit]) {
+  var settings = List<(Text, Setting)>()
+  for each in edits {
+    path = @visit_start(user, each.start)
+      else fail Refusal { reason: "there is no node {each.start.text()}" }
+    settings.append(@open(user, path, each.body))
+  }
+
+  for (path, setting) in settings {
+    for piece in setting.pieces {
+      labels: List<LabelName> = match piece {
+        :cells(labels) => labels
+        :bare(label) => [label]
+        :number(_) | :quoted(_) => []
+      }
+
+      for label in labels {
+        if @visit_label(user, label) is none {
+          fail Refusal { reason: "there is no label {label}" }
+        }
+      }
+    }
+
+    @properties[(path, setting.key)] = setting.text()
+  }
+}
+
+fn ModelTree.text(self, path: Str, indent: Str) -> Text {
+  var out: Text = indent
   for label, (holder, _) in @labels {
     if holder == path { out.add("{label}: ") }
   }
 
-  out.add("{path.cut_last('/').1 else "/"} \{ ")
-  for (holder, key), assigned in @properties {
-    if holder == path { out.add("{key} = {assigned}; ") }
+  out.add("{path.cut_last('/').1 else "/"} \{\n")
+  for (holder, _), setting in @properties {
+    if holder == path { out.add("{indent}\t{setting}\n") }
   }
 
   for other, _ in @node_makers {
-    if other.cut_last('/').0 == path { out.add("{@text(other)} ") }
+    if other.cut_last('/').0 == path { out.add(@text(other, "{indent}\t")) }
   }
 
-  out + "};"
+  out + "{indent}};\n"
 }
 
-// Takes the steps in both the board and the model, and returns how often each outcome came up.
-fn compare(steps: [Step]) -> Map<Text, Int> {
-  var actual = Board.new(Tree.new()), loaded = List<(OverlayName, List<Edit>)>()
-  var outcomes = Map<Text, Int>()
-  for step in steps {
-    match step {
-      :load(name, edits) => {
-        source = edits.map(each => each.source()).join("\n")
-        added = Loaded {
-          name: name.name,
-          source_size: source.size,
-          contents: Frozen.of(overlay.parse(source)),
-        }
+// The labels and then the nodes of the maker's that the user references.
+fn ModelTree.referenced(self, user: Str, maker: Str) -> List<Text> {
+  @references.keys()
+    .filter(each => each.0 == user and each.1 == maker and user != maker)
+    .map(each => copy each.2)
+    .sorted_by(what => what.starts_with("node"))
+}
 
-        longer = loaded + [(name, edits)]
-        if loaded.all(each => each.0 != name) and model_tree(longer) is not none {
-          actual.load(added)
-          loaded = longer
-          outcomes.increment("loaded")
-        } else {
-          expect actual.load(added) fails _
-          outcomes.increment("load refused")
-        }
+data Model { base: List<Edit>, loaded: List<(OverlayName, List<Edit>)> = [] }
+
+// This starts from the base each time, so it fails if an unload has left overlays that don't load.
+fn Model.tree(self) -> ModelTree {
+  var built = ModelTree {}
+  built.apply("base", @base)
+  for (name, edits) in @loaded { built.apply(name.name, edits) }
+  built
+}
+
+fn Model.reply(edit self, step: Step) -> Text {
+  var live = @tree()
+  names: List<Text> = @loaded.map(each => "{each.0}")
+  match step {
+    :load(name, edits) => {
+      if names.has(name.name) {
+        return "refused: an overlay of that name is already loaded\n.\n"
       }
-      :unload(name) => {
-        model = model_tree(loaded) else panic("the loaded overlays load")
-        blockers: List<Text> = loaded
-          .filter(each => each.0 != name and model.references.has((each.0, name)))
-          .map(each => "{each.0}")
-        if loaded.all(each => each.0 != name) {
-          expect actual.unload(name.name) fails :not_loaded
-        } else if blockers.is_empty() {
-          actual.unload(name.name)
-          loaded.retain(each => each.0 != name)
-          outcomes.increment("unloaded")
-        } else {
-          expect actual.unload(name.name) fails :referenced(_)
-          actual.unload(name.name) catch refusal { expect refusal == :referenced(blockers) }
-          outcomes.increment("blocked by {min(blockers.size, 2)}")
-        }
-      }
+
+      live.apply(name.name, edits) catch refusal { return "refused: {refusal.reason}\n.\n" }
+      @loaded.push((name, edits))
+      "ok\n.\n"
     }
+    :unload(name) => {
+      if not names.has(name.name) { return "refused: no overlay of that name is loaded\n.\n" }
+      blockers = names.filter(user => not live.referenced(user, name.name).is_empty())
+      if not blockers.is_empty() {
+        return "refused: it's referenced by {blockers.join(", ")}\n.\n"
+      }
 
-    expect actual.overlays.map(each => copy each.name) == loaded.map(each => "{each.0}")
-    expect flat_dump(actual.live.value) == model_tree(loaded)?.text("")
+      @loaded.retain(each => each.0 != name)
+      "ok\n.\n"
+    }
+    :why(name) => {
+      if not names.has(name.name) { return "error: no overlay of that name is loaded\n.\n" }
+      var lines = ""
+      for user in names {
+        all = live.referenced(user, name.name)
+        for what in all.first_items(5) { lines.add("{user} references {what}\n") }
+        if all.size > 5 { lines.add("{user} references {all.size - 5} more\n") }
+      }
+
+      "ok\n{lines}.\n"
+    }
+    :list => "ok\n{names.map(name => "{name}\n").join("")}.\n"
+    :dump(start) => match live.visit_start("dump", start) {
+      some(path) => "ok\n{live.text(path, "")}.\n"
+      none => "error: there is no node {start.text()}\n.\n"
+    }
   }
-
-  outcomes
 }
 
-test "the board agrees with the model on generated steps" (steps: List<Step>) { _ = compare(steps) }
+fn Step.request(self) -> Request {
+  match self {
+    :load(name, edits) => {
+      source = source_of(edits)
+      contents = Frozen.of(overlay.parse(source))
+      :load(Loaded { name: name.name, source_size: source.size, contents })
+    }
+    :unload(name) => :unload(name.name)
+    :why(name) => :why(name.name)
+    :list => :list
+    :dump(:label(label)) => :dump(:label(label.name))
+    :dump(:path(steps)) => :dump(:path(steps.map(step => "{step}")))
+  }
+}
+
+// Takes the steps on both sides, and returns their replies, or none if both refuse the base.
+fn compare(base: [Edit], steps: [Step]) -> List<Text> {
+  var model = Model { base }
+  base_overlay = overlay.parse(source_of(base))
+  _ = model.tree() catch _ {
+    expect Tree.new().with_overlay("(base)", base_overlay) fails _
+    return []
+  }
+
+  var actual = Board.new(Tree.new().with_overlay("(base)", base_overlay)), replies = List<Text>()
+  for step in steps {
+    reply = owner.handle(edit actual, step.request())
+    expect reply == model.reply(step)
+    replies.push(reply)
+    for look in [Step.list, :dump(:path([]))] {
+      expect owner.handle(edit actual, look.request()) == model.reply(look)
+    }
+  }
+
+  replies
+}
+
+test "the server agrees with the model on generated steps" (base: List<Edit>, steps: List<Step>) {
+  _ = compare(base, steps)
+  _ = compare([], steps)
+}
 
 fn pick<T: Copy + Owned>(edit rng: random.Rng, choices: [T]) -> T {
   copy choices[rng.below(choices.size)]
 }
 
-fn random_edit(edit rng: random.Rng) -> Edit {
-  label = pick(edit rng, LabelName.all)
-  key = pick(edit rng, PropertyName.all)
-  upper = pick(edit rng, NodeName.all)
-  lower = pick(edit rng, NodeName.all)
-  start = pick<Start>(edit rng, [:root, :root, :label(label), :top(upper), :second(upper, lower)])
-  setting = match rng.below(3) {
-    0 => Setting.reference(key, pick(edit rng, LabelName.all))
-    else => Setting.number(key, u8(rng.below(256)))
-  }
+fn random_labels(edit rng: random.Rng, count: Int) -> List<LabelName> {
+  List.filled_by(count, _ => pick(edit rng, LabelName.all))
+}
 
-  Edit {
-    start,
-    child: if rng.below(3) > 0 { pick(edit rng, NodeName.all) } else { none },
-    label: if rng.below(3) == 0 { pick(edit rng, LabelName.all) } else { none },
-    setting: if rng.below(4) > 0 { setting } else { none },
+fn random_start(edit rng: random.Rng) -> Start {
+  if rng.below(5) == 0 { return :label(pick(edit rng, LabelName.all)) }
+  depth = pick(edit rng, [0, 0, 0, 0, 1, 1, 2, 3])
+  :path(List.filled_by(depth, _ => pick(edit rng, NodeName.all)))
+}
+
+fn random_piece(edit rng: random.Rng) -> Piece {
+  label = pick(edit rng, LabelName.all)
+  count = rng.below(3)
+  match rng.below(8) {
+    0 => :cells(random_labels(edit rng, count))
+    1 => :bare(label)
+    2 | 3 => :quoted(label)
+    else => :number(u8(rng.below(256)))
   }
 }
 
-// Most generated overlays are refused, so this long run makes sure of the other outcomes.
-test "the board agrees with the model over a long session" {
-  var rng = random.new(1), steps = List<Step>()
-  for _ in 0..10_000 {
-    name = pick(edit rng, OverlayName.all)
-    edits = List.filled_by(1 + rng.below(3), _ => random_edit(edit rng))
-    steps.push(if rng.below(4) == 0 { :unload(name) } else { :load(name, edits) })
+fn random_body(edit rng: random.Rng, levels: Int) -> Body {
+  label_count = pick(edit rng, [0, 0, 0, 0, 0, 0, 0, 0, 0, 1, 1, 2])
+  var body = Body { labels: random_labels(edit rng, label_count), settings: [], children: [] }
+  for _ in 0..pick(edit rng, [0, 0, 1, 1, 2]) {
+    pieces = List.filled_by(rng.below(3), _ => random_piece(edit rng))
+    body.settings.push(Setting { key: pick(edit rng, PropertyName.all), pieces })
   }
 
-  outcomes = compare(steps)
-  for outcome in ["loaded", "load refused", "unloaded", "blocked by 1", "blocked by 2"] {
-    expect (outcomes.get(outcome) else 0) >= 50
+  if levels <= 0 { return body }
+  for _ in 0..rng.below(3) {
+    name = pick(edit rng, NodeName.all)
+    body.children.push((name, random_body(edit rng, levels - 1)))
   }
+
+  body
+}
+
+fn random_edits(edit rng: random.Rng) -> List<Edit> {
+  List.filled_by(1 + rng.below(3), _ => {
+    levels = rng.below(4)
+    Edit { start: random_start(edit rng), body: random_body(edit rng, levels) }
+  })
+}
+
+fn random_step(edit rng: random.Rng) -> Step {
+  name = pick(edit rng, OverlayName.all)
+  match rng.below(10) {
+    0 | 1 => :unload(name)
+    2 => :why(name)
+    3 => :dump(random_start(edit rng))
+    else => :load(name, random_edits(edit rng))
+  }
+}
+
+// Returns a base that the model accepts.
+fn random_base(edit rng: random.Rng) -> List<Edit> {
+  loop {
+    base = random_edits(edit rng)
+    _ = Model { base }.tree() catch _ { continue }
+    return base
+  }
+}
+
+// Most generated overlays are refused, so these long runs make sure of the other outcomes.
+test "the server agrees with the model over long sessions" {
+  set_time_limit(120s)
+  var rng = random.new(1), outcomes = List<Text>()
+  for session in 0..20 {
+    base: List<Edit> = if session % 4 == 0 { [] } else { random_base(edit rng) }
+    steps = List.filled_by(500, _ => random_step(edit rng))
+    for at, reply in compare(base, steps) {
+      outcomes.push("{steps[at].request().summary().cut(' ').0} {reply}")
+    }
+  }
+
+  for outcome in [
+    "load ok",
+    "load refused: an overlay of that name",
+    "load refused: there is no node &",
+    "load refused: there is no node /",
+    "load refused: there is no label",
+    "load refused: the label",
+    "unload ok",
+    "unload refused: it's referenced",
+    "references label",
+    "references node",
+    "dump ok",
+    "dump error",
+  ] {
+    expect outcomes.count(each => each.contains(outcome)) >= 50
+  }
+
+  expect outcomes.count(each => each.starts_with("unload") and each.contains(",")) >= 50
+}
+
+// A line of nodes, with the label x on the deepest.
+fn chain(depth: Int) -> Body {
+  if depth <= 0 { return Body { labels: [:x], settings: [], children: [] } }
+  Body { labels: [], settings: [], children: [(:a, chain(depth - 1))] }
+}
+
+test "the server agrees with the model on the deepest tree" {
+  deepest = Edit { start: :path([]), body: chain(32) }
+  replies = compare(
+    [],
+    [
+      :load(:one, [deepest]),
+      :load(:two, [Edit { start: :label(:x), body: chain(1) }]),
+      :load(:three, [Edit { start: :path(List.filled(32, NodeName.a)), body: chain(0) }]),
+      :why(:one),
+    ],
+  )
+  expect replies[1] == "refused: nodes may be at most 32 deep\n.\n"
+  expect replies[3].ends_with("three references 28 more\n.\n")
 }

@@ -42,6 +42,8 @@ test "names and nesting have limits" {
   expect complaint("/ \{ {"n".repeat(129)}; };") == "1:5 a name may have at most 128 characters"
   expect complaint("/\{{"a\{".repeat(32)}{"};".repeat(33)}") == "none"
   expect complaint("/\{{"a\{".repeat(33)}{"};".repeat(34)}").ends_with("at most 32 deep")
+  expect complaint("&\{{"/a".repeat(32)}} \{ };") == "none"
+  expect complaint("&\{{"/a".repeat(33)}} \{ };") == "1:3 expected a path"
 }
 
 test "a command's target is a label or a path" {
