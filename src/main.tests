@@ -1,7 +1,10 @@
 // These tests run the real main on a simulated network and clock, so a wait takes no time and a
 // race can be repeated.
+import concurrency_check { Timing }
+import random
 import server/scenarios { checkpoint, close, send_sigterm, write_bytes }
 import ./helpers { flat }
+import ./model { Model, Step }
 
 const board_source: [u8] = embed "../examples/board.dts"
 
@@ -180,6 +183,34 @@ test "when an unload races a load that references it, just one of them succeeds"
 
     expect replies[2].contains("temp:") or not replies[2].contains("&temp")
   })
+}
+
+test "shells that work at once get the replies of some one-at-a-time order" (seed: u64)
+    with scenarios {
+  var rng = random.new(seed)
+  base = model.random_base(edit rng)
+  scripts = List.filled_by(3, _ => {
+    List.filled_by(12, _ => model.random_step(edit rng)) + [Step.list, :dump(:path([]))]
+  })
+
+  scenarios.run(
+    main,
+    settings: ["--listen", "127.0.0.1:8090", "--base", "board.dts"],
+    files: [("board.dts", model.source_of(base).bytes)],
+    () => {
+      calls = concurrency_check.merge(tasks.map_index(3, i => {
+        scripts[i].map(
+          step => concurrency_check.call(step, Timing {}, each => send("shell-{i}", each.command()))
+        )
+      }))
+
+      expect calls.all(call => call.result is not none)
+      expect concurrency_check.find_violation(Model { base }, calls, (edit state, call) => {
+        expected = state.reply(call.request) catch _ { return false }
+        call.result == expected
+      }) is none
+    },
+  )
 }
 
 test "quit closes the connection, and so does a line that isn't a command" with scenarios {

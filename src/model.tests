@@ -8,23 +8,23 @@ import ./owner
 import ./protocol { Request }
 import ./tree { Tree }
 
-type OverlayName = one | two | three | four | five
-type NodeName = a | b | c
-type LabelName = w | x | y | z
-type PropertyName = p | q
+pub type OverlayName = one | two | three | four | five
+pub type NodeName = a | b | c
+pub type LabelName = w | x | y | z
+pub type PropertyName = p | q
 
 // The parser refuses a longer path, as overlay.tests shows.
-type NodeNames = List<NodeName> where it.size <= 32
-type Start = label(LabelName) | path(NodeNames)
+pub type NodeNames = List<NodeName> where it.size <= 32
+pub type Start = label(LabelName) | path(NodeNames)
 
 // A `quoted` label is only a string, and refers to nothing.
-type Piece = number(u8) | cells(List<LabelName>) | bare(LabelName) | quoted(LabelName)
+pub type Piece = number(u8) | cells(List<LabelName>) | bare(LabelName) | quoted(LabelName)
 
-data Setting { key: PropertyName, pieces: List<Piece> }
-data Body { labels: List<LabelName>, settings: List<Setting>, children: List<(NodeName, Body)> }
-data Edit { start: Start, body: Body }
+pub data Setting { key: PropertyName, pieces: List<Piece> }
+pub data Body { labels: List<LabelName>, settings: List<Setting>, children: List<(NodeName, Body)> }
+pub data Edit { start: Start, body: Body }
 
-type Step =
+pub type Step =
   | load(OverlayName, List<Edit>)
   | unload(OverlayName)
   | why(OverlayName)
@@ -59,7 +59,7 @@ fn Body.text(self, name: Str) -> Text {
   out + "};"
 }
 
-fn source_of(edits: [Edit]) -> Text {
+pub fn source_of(edits: [Edit]) -> Text {
   edits
     .map(each => {
       target = each.start.text()
@@ -68,7 +68,7 @@ fn source_of(edits: [Edit]) -> Text {
     .join("\n")
 }
 
-type Refusal { reason: Text }
+pub type Refusal { reason: Text }
 
 // Nodes are known by their paths, and the root's is empty.
 data ModelTree {
@@ -178,7 +178,7 @@ fn ModelTree.referenced(self, user: Str, maker: Str) -> List<Text> {
     .sorted_by(what => what.starts_with("node"))
 }
 
-data Model { base: List<Edit>, loaded: List<(OverlayName, List<Edit>)> = [] }
+pub data Model { base: List<Edit>, loaded: List<(OverlayName, List<Edit>)> = [] }
 
 // This starts from the base each time, so it fails if an unload has left overlays that don't load.
 fn Model.tree(self) -> ModelTree {
@@ -188,7 +188,7 @@ fn Model.tree(self) -> ModelTree {
   built
 }
 
-fn Model.reply(edit self, step: Step) -> Text {
+pub fn Model.reply(edit self, step: Step) -> Text {
   var live = @tree()
   names: List<Text> = @loaded.map(each => "{each.0}")
   match step {
@@ -227,6 +227,17 @@ fn Model.reply(edit self, step: Step) -> Text {
       some(path) => "ok\n{live.text(path, "")}.\n"
       none => "error: there is no node {start.text()}\n.\n"
     }
+  }
+}
+
+// What a shell sends for this step.
+pub fn Step.command(self) -> Text {
+  match self {
+    :load(name, edits) => "load {name}\n{source_of(edits)}\n.\n"
+    :unload(name) => "unload {name}\n"
+    :why(name) => "why {name}\n"
+    :list => "list\n"
+    :dump(start) => "dump {start.text()}\n"
   }
 }
 
@@ -321,7 +332,7 @@ fn random_edits(edit rng: random.Rng) -> List<Edit> {
   })
 }
 
-fn random_step(edit rng: random.Rng) -> Step {
+pub fn random_step(edit rng: random.Rng) -> Step {
   name = pick(edit rng, OverlayName.all)
   match rng.below(10) {
     0 | 1 => :unload(name)
@@ -332,7 +343,7 @@ fn random_step(edit rng: random.Rng) -> Step {
 }
 
 // Returns a base that the model accepts.
-fn random_base(edit rng: random.Rng) -> List<Edit> {
+pub fn random_base(edit rng: random.Rng) -> List<Edit> {
   loop {
     base = random_edits(edit rng)
     _ = Model { base }.tree() catch _ { continue }
