@@ -17,6 +17,22 @@ pub type Board {
   // The live tree is always what loading these overlays onto the base, in order, would give.
   claim identical(after_loading(@base.value, @overlays), some(@live.value))
 
+  // No two loaded overlays share a name, and each has a layer of its own in the live tree.
+  claim has_unique_names(@base.value, @overlays)
+  claim has_layers(@live.value, @base.value, @overlays)
+
+spec fn has_unique_names(base: Tree, overlays: [Loaded]) -> Bool {
+  every at, each in overlays {
+    not base.has_layer(each.name) and every earlier in 0..at { overlays[earlier].name != each.name }
+  }
+}
+
+spec fn has_layers(live: Tree, base: Tree, overlays: [Loaded]) -> Bool {
+  every name: Text {
+    live.has_layer(name) == (base.has_layer(name) or any each in overlays { each.name == name })
+  }
+}
+
 // This is none if one of the loads would be refused.
 spec fn after_loading(base: Tree, overlays: [Loaded]) -> Tree? {
   last = overlays.last() else return base
@@ -110,11 +126,10 @@ pub fn Board.position_of(self, name: Str) -> Size? {
 // Returns the names of the later overlays that reference the one at this position, oldest first.
 pub fn Board.blockers(self, position: Size) -> List<Text> {
   require position < @overlays.size
-  claim every name: Text {
-    result.has(name) == any later in @overlays[position + 1..] {
-      later.name == name and @live.refers(name, @overlays[position].name)
-    }
-  }
+  claim result
+    == @overlays[position + 1..]
+      .filter(later => @live.refers(later.name, @overlays[position].name))
+      .map(later => later.name)
 
   var names = List<Text>()
   for later in @overlays[position + 1..] {
@@ -128,10 +143,12 @@ pub fn Board.blockers(self, position: Size) -> List<Text> {
 
 fn replay(base: Tree, overlays: [Loaded]) -> Tree fails Conflict {
   claim if succeeds { identical(after_loading(base, overlays), some(result)) }
+  claim if succeeds { has_layers(result, base, overlays) }
 
   var tree = copy base
   for at, each in overlays {
     invariant identical(after_loading(base, overlays[..at]), some(tree))
+    invariant has_layers(tree, base, overlays[..at])
 
     tree = tree.with_overlay(each.name, each.contents.value)
   }

@@ -138,8 +138,17 @@ fn Tree.find_child(self, parent: Id<Node>, name: Str) -> Id<Node>? {
   @nodes.find(Place { parent, name })
 }
 
+pub spec fn Tree.has_layer(self, name: Str) -> Bool { @layers.find(name) is not none }
+
 // Returns the tree with the overlay applied, as a new layer of that name.
 pub fn Tree.with_overlay(take self, name: Str, applied: Overlay) -> Tree fails Conflict {
+  claim if succeeds { not @has_layer(name) }
+  claim if succeeds {
+    every other: Text {
+      result.has_layer(other) == (@has_layer(other) or other == name)
+    }
+  }
+
   var tree = self
   layer = tree.layers.add(name, Layer {}) else fail Conflict.already_loaded
 
