@@ -1,18 +1,22 @@
 // The tree of nodes that describes a board, and how an overlay is applied to it. A tree only grows.
+part tree_terms
+
 import idmap { Groups, Id, ManyToMany, NamedIdMap }
-import ./overlay { Block, Overlay, Property, Target, max_node_depth }
+import ./history { NodePath, Step, exists, holder_of, is_allowed, start_of, value_of }
+import ./overlay { Block, Fragment, Overlay, Property, Target, max_node_depth }
 import ./value { Value }
 
 pub type Node {
   pub readonly name: Text,
   depth: Size,
   pub readonly properties: Map<Text, Frozen<Value>> = Map(),
+  pub readonly path: ProofOnly<NodePath>,
 }
 
 pub type Label { pub readonly name: Text }
 
 // The base tree or an overlay, once it has been applied.
-type Layer {}
+type Layer { name: Text }
 
 pub type Reference = label(Id<Label>) | node(Id<Node>)
 
@@ -32,6 +36,9 @@ pub type Tree {
   // replaced its value, since the value comes back if that layer is unloaded.
   node_uses: ManyToMany<Layer, Node, ()> = ManyToMany.new(),
   label_uses: ManyToMany<Layer, Label, ()> = ManyToMany.new(),
+
+  // The steps that the layers' texts stand for.
+  pub readonly history: ProofOnly<List<Step>> = proof_only([]),
 }
   // No link dangles.
   claim @nodes.has(@root)
@@ -63,15 +70,16 @@ pub type Tree {
     }
   }
 
+  // The tree holds just what its history calls for.
+  claim is_allowed(@history)
+  claim @nodes_match_history()
+  claim @children_match_history()
+  claim @parents_match_paths()
+  claim @labels_match_history()
+  claim @properties_match_history()
+
 pub proof fn no_two_nodes_share_a_label(tree: Tree, a: Id<Node>, b: Id<Node>, label: Text) {
   claim if tree.labels_of(a).has(label) and tree.labels_of(b).has(label) { a == b }
-}
-
-// Ids that were valid in the earlier tree are valid in this one.
-spec fn Tree.grew_from(self, earlier: Tree) -> Bool {
-  (every node: Id<Node> {
-    if earlier.nodes.has(node) { @nodes.has(node) }
-  }) and identical(@layers, earlier.layers)
 }
 
 // A node is found by its parent and its name. Only the root has no parent.
@@ -99,16 +107,34 @@ pub Conflict is Shown {
 
 pub fn Tree.new() -> Tree {
   var nodes = NamedIdMap<Place, Node>.new()
-  root = nodes.find_or_add_by(Place { parent: none, name: "/" }, _ => Node { name: "/", depth: 0 })
+  top = Node { name: "/", depth: 0, path: proof_only(:root) }
+  root = nodes.find_or_add_by(Place { parent: none, name: "/" }, _ => top)
   Tree { root, nodes }
 }
 
 pub fn Tree.node(self, id: Id<Node>) -> read Node { @nodes.at(id) }
 
 // Children and labels are listed in the order they were added.
-pub fn Tree.children_of(self, node: Id<Node>) -> [Id<Node>] { @children.members_of(node) }
+pub fn Tree.children_of(self, node: Id<Node>) -> [Id<Node>] {
+  claim if @nodes.has(node) {
+    every name: Text {
+      path = NodePath.child(@place_of(node), name)
+      exists(@history, :node(path)) == any child in result { @is_at(child, path) }
+    }
+  }
+
+  claim every child in result { @is_at(child, :child(@place_of(node), @node(child).name)) }
+
+  @children.members_of(node)
+}
 
 pub fn Tree.labels_of(self, node: Id<Node>) -> List<Text> {
+  claim if @nodes.has(node) {
+    every label: Text {
+      result.has(label) == (holder_of(@history, label) == @place_of(node))
+    }
+  }
+
   @node_labels.members_of(node).map(label => copy @labels.at(label).name)
 }
 
@@ -120,11 +146,20 @@ pub fn Tree.path_of(self, node: Id<Node>) -> Text {
 }
 
 pub fn Tree.find(self, target: Target) -> Id<Node>? {
+  claim (result is not none) == exists(@history, history.named_by(target))
+  claim if result is some(node) { @is_at(node, start_of(@history, target)) }
+
   match target {
     :label(label) => @find_by_label(label)
-    :path(steps) => {
+    :path(names) => {
       var node = @root
-      for step in steps { node = try @find_child(node, step) }
+      for at, name in names {
+        invariant @is_at(node, history.path_from(names[..at]))
+
+        proof history.ancestors_exist(@history, names, at + 1)
+        node = try @find_child(node, name)
+      }
+
       node
     }
   }
@@ -142,7 +177,9 @@ pub spec fn Tree.has_layer(self, name: Str) -> Bool { @layers.find(name) is not 
 
 // Returns the tree with the overlay applied, as a new layer of that name.
 pub fn Tree.with_overlay(take self, name: Str, applied: Overlay) -> Tree fails Conflict {
-  claim if succeeds { not @has_layer(name) }
+  spec steps = history.steps_of(old @history, name, applied)
+  claim succeeds == (not @has_layer(name) and is_allowed(@history + steps))
+  claim if succeeds { identical(result.history, @history + steps) }
   claim if succeeds {
     every other: Text {
       result.has_layer(other) == (@has_layer(other) or other == name)
@@ -150,32 +187,82 @@ pub fn Tree.with_overlay(take self, name: Str, applied: Overlay) -> Tree fails C
   }
 
   var tree = self
-  layer = tree.layers.add(name, Layer {}) else fail Conflict.already_loaded
+  layer = tree.layers.add(name, Layer { name }) else fail Conflict.already_loaded
 
   // Properties come last, since they may refer to a label that's further down in the overlay.
+  targets = tree.add_all_nodes(layer, applied.fragments)
+  tree.set_all_properties(layer, targets, applied.fragments)
+  tree
+}
+
+// Adds the nodes and labels, and returns the node that each fragment starts at.
+fn Tree.add_all_nodes(edit self, layer: Id<Layer>, fragments: [Fragment]) -> List<Id<Node>>
+    fails Conflict {
+  spec by = (old self).name_of(layer)
+  spec steps = history.first_pass(old @history, by, fragments)
+  proved require @layers.has(layer)
+  claim if succeeds { @took(old self, steps) } else { (old self).refuses(steps) }
+  claim if succeeds { @has_targets(result, fragments) }
+
   var targets = List<Id<Node>>()
-  for fragment in applied.fragments {
-    node =
-      tree.use_target(layer, fragment.target) else fail Conflict.no_such_target(fragment.target)
-    tree.add_nodes_and_labels(layer, node, fragment.block)
+  for at, fragment in fragments {
+    invariant @took(old self, history.first_pass(old @history, by, fragments[..at]))
+    invariant @has_targets(targets, fragments[..at])
+
+    spec reaching = history.target_steps(by, fragment.target)
+    spec below = history.node_steps(by, start_of(@history, fragment.target), fragment.block)
+    proof history.first_pass_grows(old @history, by, fragments, at + 1)
+    prove @is_due(reaching + below, old self, steps)
+    prove @is_due(reaching, old self, steps)
+
+    node = @use_target(layer, fragment.target) else fail Conflict.no_such_target(fragment.target)
+    @add_nodes_and_labels(layer, node, fragment.block)
     targets.push(node)
   }
 
-  for at, fragment in applied.fragments { tree.set_properties(layer, targets[at], fragment.block) }
-  tree
+  targets
+}
+
+fn Tree.set_all_properties(edit self, layer: Id<Layer>, targets: [Id<Node>], fragments: [Fragment])
+    fails Conflict {
+  spec by = (old self).name_of(layer)
+  spec steps = history.second_pass(old @history, by, fragments)
+  proved require @layers.has(layer) and @has_targets(targets, fragments)
+  claim if succeeds { @took(old self, steps) } else { (old self).refuses(steps) }
+
+  for at, fragment in fragments {
+    invariant @took(old self, history.second_pass(old @history, by, fragments[..at]))
+
+    spec below = history.property_steps(by, @place_of(targets[at]), fragment.block)
+    prove @is_due(below, old self, steps)
+    @set_properties(layer, targets[at], fragment.block)
+  }
 }
 
 // Each `use_` method finds a node, and records what the layer relied on to find it.
 fn Tree.use_target(edit self, layer: Id<Layer>, target: Target) -> Id<Node>? {
+  spec by = (old self).name_of(layer)
+  spec steps = history.target_steps(by, target)
   proved require @layers.has(layer)
-  claim @grew_from(old self)
-  claim if result is some(node) { @nodes.has(node) }
+  claim if result is none { (old self).refuses(steps) } else { @took(old self, steps) }
+  claim if result is some(node) {
+    @is_target(node, target) and @is_at(node, start_of(old @history, target))
+  }
 
   match target {
     :label(label) => @use_label(layer, label)
-    :path(steps) => {
+    :path(names) => {
       var node = @root
-      for step in steps { node = try @use_child(layer, node, step) }
+      for at, name in names {
+        invariant @took(old self, history.path_steps(by, names[..at]))
+        invariant @is_at(node, history.path_from(names[..at]))
+
+        spec next = Step { by, action: :need(:node(:child(@place_of(node), name))) }
+        proof history.path_steps_grow(by, names, at + 1)
+        prove @is_due([next], old self, steps)
+        node = try @use_child(layer, node, name)
+      }
+
       node
     }
   }
@@ -183,71 +270,138 @@ fn Tree.use_target(edit self, layer: Id<Layer>, target: Target) -> Id<Node>? {
 
 // The label and its node may have come from different layers, and this references both.
 fn Tree.use_label(edit self, layer: Id<Layer>, name: Str) -> Id<Node>? {
+  spec step = Step { by: (old self).name_of(layer), action: :need(:label(name)) }
   proved require @layers.has(layer)
+  claim if result is none { (old self).refuses([step]) } else { @took(old self, [step]) }
+  claim if result is some(node) {
+    @nodes.has(node) and holder_of(old @history, name) == @place_of(node)
+  }
 
   label = try @labels.find(name)
   node = try @node_labels.owner_of(label)
   _ = @label_uses.add(layer, label, ())
   _ = @node_uses.add(layer, node, ())
+  @history = proof_only(@history + [step])
   node
 }
 
 fn Tree.use_child(edit self, layer: Id<Layer>, parent: Id<Node>, name: Str) -> Id<Node>? {
-  proved require @layers.has(layer)
+  spec path = NodePath.child((old self).place_of(parent), name)
+  spec step = Step { by: (old self).name_of(layer), action: :need(:node(path)) }
+  proved require @layers.has(layer) and @nodes.has(parent)
+  claim if result is none { (old self).refuses([step]) } else { @took(old self, [step]) }
+  claim if result is some(child) { @is_at(child, path) }
 
   child = try @find_child(parent, name)
   _ = @node_uses.add(layer, child, ())
+  @history = proof_only(@history + [step])
   child
 }
 
 fn Tree.add_nodes_and_labels(edit self, layer: Id<Layer>, node: Id<Node>, block: Block)
     fails Conflict {
+  spec by = (old self).name_of(layer)
+  spec path = (old self).place_of(node)
+  spec steps = history.node_steps(by, path, block)
   proved require @layers.has(layer) and @nodes.has(node)
-  claim @grew_from(old self)
+  claim if succeeds { @took(old self, steps) } else { (old self).refuses(steps) }
 
-  for label in block.labels { @add_label(layer, node, label) }
-  for child in block.children {
-    child_node = @use_child(layer, node, child.name) else @add_child(layer, node, child.name)
+  for at, label in block.labels {
+    invariant @took(old self, history.label_steps(by, path, block.labels[..at]))
+
+    prove @is_due([Step { by, action: :put_label(path, label) }], old self, steps)
+    @add_label(layer, node, label)
+  }
+
+  spec labeling = history.label_steps(by, path, block.labels)
+  for at, child in block.children {
+    invariant @took(old self, labeling + history.child_steps(by, path, block.children[..at]))
+
+    spec opening = [Step { by, action: :open(path, child.name) }]
+    spec below = history.node_steps(by, :child(path, child.name), child.block)
+    prove @is_due(opening + below, old self, steps)
+    prove @is_due(opening, old self, steps)
+
+    child_node = @open_child(layer, node, child.name)
     @add_nodes_and_labels(layer, child_node, child.block)
   }
 }
 
-fn Tree.add_child(edit self, layer: Id<Layer>, parent: Id<Node>, name: Str) -> Id<Node>
+// Returns the child of that name, and adds it first if it's missing.
+fn Tree.open_child(edit self, layer: Id<Layer>, parent: Id<Node>, name: Str) -> Id<Node>
     fails Conflict {
+  spec above = (old self).place_of(parent)
+  spec path = NodePath.child(above, name)
+  spec step = Step { by: (old self).name_of(layer), action: :open(above, name) }
   proved require @layers.has(layer) and @nodes.has(parent)
-  claim @grew_from(old self)
-  claim if succeeds { @nodes.has(result) }
+  claim if succeeds { @took(old self, [step]) } else { (old self).refuses([step]) }
+  claim if succeeds { @is_at(result, path) }
+
+  if @find_child(parent, name) is some(child) {
+    proof history.parents_exist(@history, above, name)
+    _ = @node_uses.add(layer, child, ())
+    @history = proof_only(@history + [step])
+    return child
+  }
 
   depth = @node(parent).depth
   if depth >= max_node_depth { fail Conflict.too_deep }
 
-  child = @nodes.add(Place { parent, name }, Node { name, depth: depth + 1 })
-    else panic("the parent had no child of that name")
+  prove every id: Id<Node> { not @is_at(id, path) }
+  prove every below: Text { not exists(@history, :node(:child(path, below))) } by {
+    history.parents_exist(@history, path, below)
+  }
+
+  child = @nodes.add(
+    Place { parent, name },
+    Node { name, depth: depth + 1, path: proof_only(path) },
+  ) else panic("the parent had no child of that name")
   @children.put(parent, child)
   @layer_nodes.put(layer, child)
+  @history = proof_only(@history + [step])
   child
 }
 
 fn Tree.add_label(edit self, layer: Id<Layer>, node: Id<Node>, name: Str) fails Conflict {
+  spec path = (old self).place_of(node)
+  spec step = Step { by: (old self).name_of(layer), action: :put_label(path, name) }
   proved require @layers.has(layer) and @nodes.has(node)
-  claim @grew_from(old self)
+  claim if succeeds { @took(old self, [step]) } else { (old self).refuses([step]) }
 
-  if @use_label(layer, name) is some(holder) {
+  if @labels.find(name) is some(label) {
+    holder = @node_labels.owner_of(label) else panic("every label is on a node")
     if holder != node { fail Conflict.label_taken(name, @path_of(holder)) }
-    return
+
+    _ = @label_uses.add(layer, label, ())  // The node was referenced on the way here.
+  } else {
+    label = @labels.add(name, Label { name }) else panic("no label had that name")
+    @node_labels.put(node, label)
+    @layer_labels.put(layer, label)
   }
 
-  label = @labels.add(name, Label { name }) else panic("every label is on a node")
-  @node_labels.put(node, label)
-  @layer_labels.put(layer, label)
+  @history = proof_only(@history + [step])
 }
 
 fn Tree.set_properties(edit self, layer: Id<Layer>, node: Id<Node>, block: Block) fails Conflict {
+  spec by = (old self).name_of(layer)
+  spec path = (old self).place_of(node)
+  spec steps = history.property_steps(by, path, block)
   proved require @layers.has(layer) and @nodes.has(node)
-  claim @grew_from(old self)
+  claim if succeeds { @took(old self, steps) } else { (old self).refuses(steps) }
 
-  for property in block.properties { @set_property(layer, node, property) }
-  for child in block.children {
+  for at, property in block.properties {
+    invariant @took(old self, history.settings(by, path, block.properties[..at]))
+
+    prove @is_due(history.setting_steps(by, path, property), old self, steps)
+    @set_property(layer, node, property)
+  }
+
+  spec own = history.settings(by, path, block.properties)
+  for at, child in block.children {
+    invariant @took(old self, own + history.child_settings(by, path, block.children[..at]))
+
+    spec below = history.property_steps(by, :child(path, child.name), child.block)
+    prove @is_due(below, old self, steps)
     child_node = @find_child(node, child.name) else panic("the nodes were added first")
     @set_properties(layer, child_node, child.block)
   }
@@ -255,17 +409,23 @@ fn Tree.set_properties(edit self, layer: Id<Layer>, node: Id<Node>, block: Block
 
 fn Tree.set_property(edit self, layer: Id<Layer>, node: Id<Node>, property: Property)
     fails Conflict {
+  spec by = (old self).name_of(layer)
+  spec path = (old self).place_of(node)
+  spec steps = history.setting_steps(by, path, property)
   proved require @layers.has(layer) and @nodes.has(node)
-  claim @grew_from(old self)
+  claim if succeeds { @took(old self, steps) } else { (old self).refuses(steps) }
 
   referenced = property.value.labels()
   for at, label in referenced {
     invariant every done in referenced[..at] { @labels.find(done) is not none }
+    invariant @took(old self, history.citations(by, referenced[..at]))
 
+    prove @is_due([Step { by, action: :need(:label(label)) }], old self, steps)
     if @use_label(layer, label) is none { fail Conflict.unresolved(label) }
   }
 
   @nodes.at(node).properties[property.name] = property.value
+  @history = proof_only(@history + [Step { by, action: :set(path, property.name, property.value) }])
 }
 
 // True if the layer `user` is recorded as referencing a label or a node that `maker` added.

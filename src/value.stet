@@ -23,11 +23,24 @@ spec fn Part.refers_to(self, label: Str) -> Bool {
   }
 }
 
+// Each `&label` in the value, in the order they're written.
+pub spec fn Value.label_list(self) -> [Text] {
+  claim every label: Text { result.has(label) == @refers_to(label) }
+
+  @parts.flat_map(part => part.label_list())
+}
+
+spec fn Part.label_list(self) -> [Text] {
+  match self {
+    :reference(label) => [label]
+    :cells(cells) => cells.flat_map(cell => if cell is :reference(label) { [label] } else { [] })
+    :string(_) | :bytes(_) => []
+  }
+}
+
 // Returns the labels that the value refers to.
 pub fn Value.labels(self) -> List<Text> {
-  claim every label: Text {
-    if @refers_to(label) { result.has(label) }
-  }
+  claim result == @label_list()
 
   var labels = List<Text>()
   for part in @parts {

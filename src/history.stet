@@ -1,0 +1,169 @@
+// What overlays mean, for claims to use. None of this runs, and it shares no code with the tree.
+//
+// An overlay's text stands for a list of small steps. A history is the steps of the base and then
+// of each loaded overlay, and it decides all that's in the tree.
+part history_lemmas
+
+import ./overlay { Block, Child, Fragment, Overlay, Property, Target, max_node_depth }
+import ./value { Value }
+
+pub spec type NodePath = root | child(parent: NodePath, name: Text)
+pub spec type Thing = node(NodePath) | label(Text)
+
+pub spec type Action =
+  | need(Thing)                 // `&label`, or a node on the way down a `&{/path}`
+  | open(NodePath, name: Text)  // `name { };` in that node, which adds the child if it's missing
+  | put_label(NodePath, Text)   // `label:`
+  | set(NodePath, name: Text, Frozen<Value>)
+
+// `by` is the name of the overlay, or of the base.
+pub spec data Step { by: Text, action: Action }
+
+// From text to steps.
+
+// Nodes and labels come first, since a value may refer to a label that's further down.
+pub spec fn steps_of(history: [Step], by: Str, overlay: Overlay) -> [Step] {
+  first = first_pass(history, by, overlay.fragments)
+  first + second_pass(history + first, by, overlay.fragments)
+}
+
+pub spec fn first_pass(history: [Step], by: Str, fragments: [Fragment]) -> [Step] {
+  last = fragments.last() else return []
+  earlier = first_pass(history, by, fragments[..fragments.size - 1])
+  start = start_of(history + earlier, last.target)
+  earlier + target_steps(by, last.target) + node_steps(by, start, last.block)
+}
+
+pub spec fn second_pass(history: [Step], by: Str, fragments: [Fragment]) -> [Step] {
+  fragments.flat_map(each => property_steps(by, start_of(history, each.target), each.block))
+}
+
+// If the label is missing, the step that needs it is refused, and this doesn't matter.
+pub spec fn start_of(history: [Step], target: Target) -> NodePath {
+  match target {
+    :label(label) => holder_of(history, label) else :root
+    :path(names) => path_from(names)
+  }
+}
+
+pub spec fn named_by(target: Target) -> Thing {
+  match target {
+    :label(label) => :label(label)
+    :path(names) => :node(path_from(names))
+  }
+}
+
+pub spec fn path_from(names: [Text]) -> NodePath {
+  last = names.last() else return :root
+  :child(path_from(names[..names.size - 1]), last)
+}
+
+pub spec fn target_steps(by: Str, target: Target) -> [Step] {
+  match target {
+    :label(label) => [Step { by, action: :need(:label(label)) }]
+    :path(names) => path_steps(by, names)
+  }
+}
+
+pub spec fn path_steps(by: Str, names: [Text]) -> [Step] {
+  if names.is_empty() { return [] }
+  path_steps(by, names[..names.size - 1]) + [Step { by, action: :need(:node(path_from(names))) }]
+}
+
+pub spec fn node_steps(by: Str, path: NodePath, block: Block) -> [Step] {
+  label_steps(by, path, block.labels) + child_steps(by, path, block.children)
+}
+
+pub spec fn label_steps(by: Str, path: NodePath, labels: [Text]) -> [Step] {
+  labels.map(label => Step { by, action: :put_label(path, label) })
+}
+
+pub spec fn child_steps(by: Str, path: NodePath, children: [Child]) -> [Step] {
+  children.flat_map(child => {
+    [Step { by, action: :open(path, child.name) }]
+      + node_steps(by, :child(path, child.name), child.block)
+  })
+}
+
+pub spec fn property_steps(by: Str, path: NodePath, block: Block) -> [Step] {
+  settings(by, path, block.properties) + child_settings(by, path, block.children)
+}
+
+pub spec fn settings(by: Str, path: NodePath, properties: [Property]) -> [Step] {
+  properties.flat_map(property => setting_steps(by, path, property))
+}
+
+pub spec fn child_settings(by: Str, path: NodePath, children: [Child]) -> [Step] {
+  children.flat_map(child => property_steps(by, :child(path, child.name), child.block))
+}
+
+pub spec fn setting_steps(by: Str, path: NodePath, property: Property) -> [Step] {
+  citations(by, property.value.label_list())
+    + [Step { by, action: :set(path, property.name, property.value) }]
+}
+
+pub spec fn citations(by: Str, labels: [Text]) -> [Step] {
+  labels.map(label => Step { by, action: :need(:label(label)) })
+}
+
+// Which steps are allowed.
+
+pub spec fn is_allowed(history: [Step]) -> Bool {
+  last = history.last() else return true
+  earlier = history[..history.size - 1]
+  is_allowed(earlier) and permits(earlier, last.action)
+}
+
+pub spec fn permits(history: [Step], action: Action) -> Bool {
+  match action {
+    :need(thing) => exists(history, thing)
+    :open(path, _) => exists(history, :node(path)) and path.depth() < max_node_depth
+    :put_label(path, label) => (holder_of(history, label) else path) == path
+    :set(path, _, _) => exists(history, :node(path))
+  }
+}
+
+pub spec fn NodePath.depth(self) -> Int {
+  match self {
+    :root => 0
+    :child(parent, _) => parent.depth() + 1
+  }
+}
+
+// What a history leaves in the tree.
+
+pub spec fn exists(history: [Step], thing: Thing) -> Bool {
+  thing == :node(:root) or maker_of(history, thing) is not none
+}
+
+// A node or a label belongs to the overlay that first added it.
+pub spec fn maker_of(history: [Step], thing: Thing) -> Str? {
+  last = try history.last()
+  if maker_of(history[..history.size - 1], thing) is some(maker) { return maker }
+  if last.action.adds() == thing { last.by } else { none }
+}
+
+pub spec fn Action.adds(self) -> Thing? {
+  match self {
+    :open(path, name) => :node(:child(path, name))
+    :put_label(_, label) => :label(label)
+    :need(_) | :set(_, _, _) => none
+  }
+}
+
+pub spec fn holder_of(history: [Step], label: Str) -> NodePath? {
+  claim (result is not none) == exists(history, :label(label))
+
+  last = try history.last()
+  if holder_of(history[..history.size - 1], label) is some(holder) { return holder }
+  if last.action is :put_label(path, put) and put == label { path } else { none }
+}
+
+// The latest value wins.
+pub spec fn value_of(history: [Step], path: NodePath, name: Str) -> Frozen<Value>? {
+  claim if result is not none and is_allowed(history) { exists(history, :node(path)) }
+
+  last = try history.last()
+  if last.action is :set(at, key, value) and at == path and key == name { return value }
+  value_of(history[..history.size - 1], path, name)
+}

@@ -1,0 +1,105 @@
+// The terms that the tree's claims use, which tie its ids and links to its history.
+part of tree
+
+spec fn Tree.is_at(self, id: Id<Node>, path: NodePath) -> Bool {
+  @nodes.get(id) is some(node) and node.path == path
+}
+
+spec fn Tree.place_of(self, id: Id<Node>) -> NodePath {
+  if @nodes.get(id) is some(node) { node.path } else { :root }
+}
+
+spec fn Tree.name_of(self, id: Id<Layer>) -> Str {
+  if @layers.get(id) is some(layer) { layer.name } else { "" }
+}
+
+// Each node is in the history, and no two have one path.
+spec fn Tree.nodes_match_history(self) -> Bool {
+  @is_at(@root, :root)
+    and (every id: Id<Node> {
+      if @nodes.get(id) is some(node) {
+        exists(@history, :node(node.path)) and node.depth == node.path.depth()
+      }
+    })
+    and (every a: Id<Node> {
+      every b: Id<Node> {
+        if @nodes.has(a) and @nodes.has(b) and @place_of(a) == @place_of(b) { a == b }
+      }
+    })
+}
+
+// A node has a child of some name just when the history has that path.
+spec fn Tree.children_match_history(self) -> Bool {
+  every parent: Id<Node> {
+    every name: Text {
+      path = NodePath.child(@place_of(parent), name)
+      match @nodes.find(Place { parent, name }) {
+        some(child) => @nodes.has(parent) and @is_at(child, path)
+        none => not (@nodes.has(parent) and exists(@history, :node(path)))
+      }
+    }
+  }
+}
+
+spec fn Tree.parents_match_paths(self) -> Bool {
+  every id: Id<Node> {
+    if @nodes.get(id) is some(node) {
+      match @children.owner_of(id) {
+        some(parent) => node.path == :child(@place_of(parent), node.name)
+        none => node.path == :root
+      }
+    }
+  }
+}
+
+spec fn Tree.labels_match_history(self) -> Bool {
+  every name: Text {
+    match @labels.find(name) {
+      some(label) =>
+        @node_labels.owner_of(label) is some(node) and holder_of(@history, name) == @place_of(node)
+      none => holder_of(@history, name) is none
+    }
+  }
+}
+
+spec fn Tree.properties_match_history(self) -> Bool {
+  every id: Id<Node> {
+    if @nodes.get(id) is some(node) {
+      every name: Text {
+        node.properties.get(name) == value_of(@history, node.path, name)
+      }
+    }
+  }
+}
+
+// The tree has come from the earlier one by these steps, and the earlier one's ids are still good.
+spec fn Tree.took(self, earlier: Tree, steps: [Step]) -> Bool {
+  identical(@history, earlier.history + steps) and @grew_from(earlier)
+}
+
+spec fn Tree.refuses(self, steps: [Step]) -> Bool { not is_allowed(@history + steps) }
+
+// These steps come next in all that the earlier tree was to take. So if one of them is refused, the
+// whole list is.
+spec fn Tree.is_due(self, next: [Step], earlier: Tree, steps: [Step]) -> Bool {
+  (@history + next).is_prefix_of(earlier.history + steps)
+}
+
+spec fn Tree.grew_from(self, earlier: Tree) -> Bool {
+  (every node: Id<Node> {
+    if earlier.nodes.has(node) { @is_at(node, earlier.place_of(node)) }
+  })
+    and (every label: Text {
+      if holder_of(earlier.history, label) is some(holder) { holder_of(@history, label) == holder }
+    })
+    and identical(@layers, earlier.layers)
+}
+
+spec fn Tree.has_targets(self, targets: [Id<Node>], fragments: [Fragment]) -> Bool {
+  targets.size == fragments.size
+    and every at, node in targets { @is_target(node, fragments[at].target) }
+}
+
+spec fn Tree.is_target(self, node: Id<Node>, target: Target) -> Bool {
+  exists(@history, history.named_by(target)) and @is_at(node, start_of(@history, target))
+}
