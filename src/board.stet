@@ -1,4 +1,5 @@
 // The loaded overlays and the live tree that they make.
+import ./history { Step, is_allowed, references, steps_of }
 import ./overlay { Overlay }
 import ./tree { Conflict, Tree }
 
@@ -16,10 +17,17 @@ pub type Board {
 }
   // The live tree is always what loading these overlays onto the base, in order, would give.
   claim identical(after_loading(@base.value, @overlays), some(@live.value))
+  claim identical(@live.history, history_of(@base.history, @overlays))
 
   // No two loaded overlays share a name, and each has a layer of its own in the live tree.
   claim has_unique_names(@base.value, @overlays)
   claim has_layers(@live.value, @base.value, @overlays)
+
+spec fn history_of(base: [Step], overlays: [Loaded]) -> [Step] {
+  last = overlays.last() else return base
+  earlier = history_of(base, overlays[..overlays.size - 1])
+  earlier + steps_of(earlier, last.name, last.contents.value)
+}
 
 spec fn has_unique_names(base: Tree, overlays: [Loaded]) -> Bool {
   every at, each in overlays {
@@ -69,11 +77,22 @@ pub fn Board.new(take tree: Tree) -> Board {
   Board { base, live: base }
 }
 
+// An overlay is accepted if there's room, its name is free, and each of its steps is allowed.
+pub spec fn Board.accepts(self, added: Loaded) -> Bool {
+  @overlays.size < max_overlays
+    and @overlays.sum(each => each.source_size) + added.source_size <= max_total_size
+    and not @base.has_layer(added.name)
+    and (every each in @overlays { each.name != added.name })
+    and is_allowed(@live.history + steps_of(@live.history, added.name, added.contents.value))
+}
+
 pub fn Board.load(edit self, take added: Loaded) fails LoadRefusal {
   claim if fails { identical(self, old self) }
   claim if succeeds {
     identical(@overlays, old @overlays + [added]) and identical(@base, old @base)
   }
+
+  claim succeeds == (old self).accepts(added)
 
   if @overlays.size >= max_overlays { fail LoadRefusal.too_many }
   if @overlays.sum(each => each.source_size) + added.source_size > max_total_size {
@@ -128,7 +147,7 @@ pub fn Board.blockers(self, position: Size) -> List<Text> {
   require position < @overlays.size
   claim result
     == @overlays[position + 1..]
-      .filter(later => @live.refers(later.name, @overlays[position].name))
+      .filter(later => references(@live.history, later.name, @overlays[position].name))
       .map(later => later.name)
 
   var names = List<Text>()
@@ -144,11 +163,15 @@ pub fn Board.blockers(self, position: Size) -> List<Text> {
 fn replay(base: Tree, overlays: [Loaded]) -> Tree fails Conflict {
   claim if succeeds { identical(after_loading(base, overlays), some(result)) }
   claim if succeeds { has_layers(result, base, overlays) }
+  claim if succeeds {
+    identical(result.history, history_of(base.history, overlays))
+  }
 
   var tree = copy base
   for at, each in overlays {
     invariant identical(after_loading(base, overlays[..at]), some(tree))
     invariant has_layers(tree, base, overlays[..at])
+    invariant identical(tree.history, history_of(base.history, overlays[..at]))
 
     tree = tree.with_overlay(each.name, each.contents.value)
   }

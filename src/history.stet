@@ -167,3 +167,40 @@ pub spec fn value_of(history: [Step], path: NodePath, name: Str) -> Frozen<Value
   if last.action is :set(at, key, value) and at == path and key == name { return value }
   value_of(history[..history.size - 1], path, name)
 }
+
+// What overlays reference.
+
+// True if `user` references a label or a node that `maker` added.
+pub spec fn references(history: [Step], user: Str, maker: Str) -> Bool {
+  any thing: Thing {
+    uses(history, user, thing) and maker_of(history, thing) == maker
+  }
+}
+
+// True if one of the user's steps names the thing, and the thing was there already.
+pub spec fn uses(history: [Step], user: Str, thing: Thing) -> Bool {
+  claim if result { exists(history, thing) and has_steps_by(history, user) }
+
+  last = history.last() else return false
+  earlier = history[..history.size - 1]
+  uses(earlier, user, thing)
+    or (last.by == user and names(earlier, last.action, thing) and exists(earlier, thing))
+}
+
+pub spec fn names(history: [Step], action: Action, thing: Thing) -> Bool {
+  match action {
+    // `&label` names the label's node too.
+    :need(:label(label)) => match thing {
+      :label(named) => named == label
+      :node(path) => holder_of(history, label) == path
+    }
+    :need(:node(path)) => thing == :node(path)
+    :open(path, name) => thing == :node(:child(path, name))
+    :put_label(_, label) => thing == :label(label)
+    :set(_, _, _) => false
+  }
+}
+
+pub spec fn has_steps_by(history: [Step], by: Str) -> Bool {
+  any step in history { step.by == by }
+}

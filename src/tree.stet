@@ -2,7 +2,9 @@
 part tree_terms
 
 import idmap { Groups, Id, ManyToMany, NamedIdMap }
-import ./history { NodePath, Step, exists, holder_of, is_allowed, start_of, value_of }
+import ./history {
+  NodePath, Step, Thing, exists, holder_of, is_allowed, maker_of, start_of, uses, value_of,
+}
 import ./overlay { Block, Fragment, Overlay, Property, Target, max_node_depth }
 import ./value { Value }
 
@@ -16,7 +18,7 @@ pub type Node {
 pub type Label { pub readonly name: Text }
 
 // The base tree or an overlay, once it has been applied.
-type Layer { name: Text }
+type Layer {}
 
 pub type Reference = label(Id<Label>) | node(Id<Node>)
 
@@ -72,11 +74,17 @@ pub type Tree {
 
   // The tree holds just what its history calls for.
   claim is_allowed(@history)
+  claim @has_all_of_history()
   claim @nodes_match_history()
   claim @children_match_history()
   claim @parents_match_paths()
   claim @labels_match_history()
   claim @properties_match_history()
+
+  // What's recorded of each layer is just what its steps add and name.
+  claim @layers_match_history()
+  claim @makers_match_history()
+  claim @uses_match_history()
 
 pub proof fn no_two_nodes_share_a_label(tree: Tree, a: Id<Node>, b: Id<Node>, label: Text) {
   claim if tree.labels_of(a).has(label) and tree.labels_of(b).has(label) { a == b }
@@ -187,7 +195,7 @@ pub fn Tree.with_overlay(take self, name: Str, applied: Overlay) -> Tree fails C
   }
 
   var tree = self
-  layer = tree.layers.add(name, Layer { name }) else fail Conflict.already_loaded
+  layer = tree.layers.add(name, Layer {}) else fail Conflict.already_loaded
 
   // Properties come last, since they may refer to a label that's further down in the overlay.
   targets = tree.add_all_nodes(layer, applied.fragments)
@@ -428,29 +436,49 @@ fn Tree.set_property(edit self, layer: Id<Layer>, node: Id<Node>, property: Prop
   @history = proof_only(@history + [Step { by, action: :set(path, property.name, property.value) }])
 }
 
-// True if the layer `user` is recorded as referencing a label or a node that `maker` added.
-pub spec fn Tree.refers(self, user: Str, maker: Str) -> Bool {
-  user_layer = @layers.find(user) else return false
-  maker_layer = @layers.find(maker) else return false
-  (any label: Id<Label> {
-    @label_uses.has(user_layer, label) and @layer_labels.owner_of(label) == maker_layer
-  })
-    or (any node: Id<Node> {
-      @node_uses.has(user_layer, node) and @layer_nodes.owner_of(node) == maker_layer
-    })
-}
-
 // Returns the labels and nodes that were added by the layer `maker` and are referenced by the layer
 // `user`.
 pub fn Tree.references(self, user: Str, maker: Str) -> List<Reference> {
-  claim (not result.is_empty()) == @refers(user, maker)
+  proved require @has_layer(user) and @has_layer(maker)
+  claim (not result.is_empty()) == history.references(@history, user, maker)
+  claim every reference: Reference {
+    result.has(reference)
+      == (@thing_at(reference) is some(thing)
+        and uses(@history, user, thing)
+        and maker_of(@history, thing) == maker)
+  }
 
   user_layer = @layers.find(user) else panic("the user is a layer of this tree")
   maker_layer = @layers.find(maker) else panic("the maker is a layer of this tree")
 
   labels = @label_uses.rights_of(user_layer).filter(id => @layer_labels.owner_of(id) == maker_layer)
   nodes = @node_uses.rights_of(user_layer).filter(id => @layer_nodes.owner_of(id) == maker_layer)
-  labels.map(id => Reference.label(id)) + nodes.map(id => Reference.node(id))
+  prove every id: Id<Label> {
+    labels.has(id)
+      == (@labels.get(id) is some(label)
+        and uses(@history, user, :label(label.name))
+        and maker_of(@history, :label(label.name)) == maker)
+  }
+
+  prove every id: Id<Node> {
+    nodes.has(id)
+      == (@nodes.get(id) is some(node)
+        and uses(@history, user, :node(node.path))
+        and maker_of(@history, :node(node.path)) == maker)
+  }
+
+  found = labels.map(id => Reference.label(id)) + nodes.map(id => Reference.node(id))
+  prove every id: Id<Label> { found.has(:label(id)) == labels.has(id) }
+  prove every id: Id<Node> { found.has(:node(id)) == nodes.has(id) }
+  prove every thing: Thing {
+    if uses(@history, user, thing) and maker_of(@history, thing) == maker {
+      not (labels.is_empty() and nodes.is_empty())
+    }
+  } by {
+    cases thing
+  }
+
+  found
 }
 
 pub fn Tree.describe(self, reference: Reference) -> Text {

@@ -10,7 +10,27 @@ spec fn Tree.place_of(self, id: Id<Node>) -> NodePath {
 }
 
 spec fn Tree.name_of(self, id: Id<Layer>) -> Str {
-  if @layers.get(id) is some(layer) { layer.name } else { "" }
+  if @layers.has(id) { @layers.name_of(id) } else { "" }
+}
+
+spec fn Tree.thing_at(self, reference: Reference) -> Thing? {
+  match reference {
+    :label(id) => :label((try @labels.get(id)).name)
+    :node(id) => :node((try @nodes.get(id)).path)
+  }
+}
+
+spec fn Tree.has_all_of_history(self) -> Bool {
+  (every path: NodePath {
+    if exists(@history, :node(path)) {
+      any id: Id<Node> { @is_at(id, path) }
+    }
+  })
+    and every thing: Thing {
+      if thing is :label(name) and exists(@history, thing) {
+        any id: Id<Label> { @labels.get(id) is some(label) and label.name == name }
+      }
+    }
 }
 
 // Each node is in the history, and no two have one path.
@@ -68,6 +88,53 @@ spec fn Tree.properties_match_history(self) -> Bool {
       every name: Text {
         node.properties.get(name) == value_of(@history, node.path, name)
       }
+    }
+  }
+}
+
+spec fn Tree.layers_match_history(self) -> Bool {
+  (every id: Id<Layer> {
+    if @layers.has(id) { @layers.find(@layers.name_of(id)) == id }
+  })
+    and (every name: Text {
+      match @layers.find(name) {
+        some(id) => @layers.has(id) and @name_of(id) == name
+        none => not history.has_steps_by(@history, name)
+      }
+    })
+}
+
+spec fn Tree.makers_match_history(self) -> Bool {
+  (every id: Id<Node> {
+    if @nodes.get(id) is some(node) { @is_maker(@layer_nodes.owner_of(id), :node(node.path)) }
+  })
+    and (every id: Id<Label> {
+      if @labels.get(id) is some(label) {
+        @is_maker(@layer_labels.owner_of(id), :label(label.name))
+      }
+    })
+}
+
+spec fn Tree.is_maker(self, layer: Id<Layer>?, thing: Thing) -> Bool {
+  match layer {
+    some(id) => maker_of(@history, thing) == @name_of(id)
+    none => maker_of(@history, thing) is none
+  }
+}
+
+spec fn Tree.uses_match_history(self) -> Bool {
+  every user: Id<Layer> {
+    if @layers.has(user) {
+      (every id: Id<Node> {
+        if @nodes.get(id) is some(node) {
+          @node_uses.has(user, id) == uses(@history, @name_of(user), :node(node.path))
+        }
+      })
+        and (every id: Id<Label> {
+          if @labels.get(id) is some(label) {
+            @label_uses.has(user, id) == uses(@history, @name_of(user), :label(label.name))
+          }
+        })
     }
   }
 }
