@@ -1,5 +1,7 @@
 // The loaded overlays and the live tree that they make.
-import ./history { Step, is_allowed, references, steps_of }
+part board_lemmas
+
+import ./history { Step, has_steps_by, is_allowed, is_spare, references, steps_of, without }
 import ./overlay { Overlay }
 import ./tree { Conflict, Tree }
 
@@ -121,14 +123,16 @@ pub fn Board.unload(edit self, name: Str) fails UnloadRefusal {
     }
   }
 
+  // The other overlays keep every step, so none of them lands on another node.
+  claim if succeeds { identical(@live.history, without(old @live.history, name)) }
+
   position = @position_of(name) else fail UnloadRefusal.not_loaded
   blockers = @blockers(position)
   if not blockers.is_empty() { fail UnloadRefusal.referenced(blockers) }
 
   remaining = @overlays[..position] + @overlays[position + 1..]
-  rebuilt = replay(@base.value, remaining) catch _ {
-    panic("the other overlays don't depend on one that they don't reference")
-  }
+  proof @can_spare(position)
+  rebuilt = replay(@base.value, remaining) catch _ { panic("replay is proved not to fail") }
 
   self = Board { base: @base, overlays: remaining, live: Frozen.of(rebuilt) }
 }
@@ -161,6 +165,8 @@ pub fn Board.blockers(self, position: Size) -> List<Text> {
 }
 
 fn replay(base: Tree, overlays: [Loaded]) -> Tree fails Conflict {
+  proved require has_unique_names(base, overlays) and is_allowed(history_of(base.history, overlays))
+  claim never fails
   claim if succeeds { identical(after_loading(base, overlays), some(result)) }
   claim if succeeds { has_layers(result, base, overlays) }
   claim if succeeds {
@@ -173,6 +179,7 @@ fn replay(base: Tree, overlays: [Loaded]) -> Tree fails Conflict {
     invariant has_layers(tree, base, overlays[..at])
     invariant identical(tree.history, history_of(base.history, overlays[..at]))
 
+    proof history_grows(base.history, overlays, at + 1)
     tree = tree.with_overlay(each.name, each.contents.value)
   }
 

@@ -23,11 +23,15 @@ pub spec data Step { by: Text, action: Action }
 
 // Nodes and labels come first, since a value may refer to a label that's further down.
 pub spec fn steps_of(history: [Step], by: Str, overlay: Overlay) -> [Step] {
+  claim are_by(result, by)
+
   first = first_pass(history, by, overlay.fragments)
   first + second_pass(history + first, by, overlay.fragments)
 }
 
 pub spec fn first_pass(history: [Step], by: Str, fragments: [Fragment]) -> [Step] {
+  claim are_by(result, by)
+
   last = fragments.last() else return []
   earlier = first_pass(history, by, fragments[..fragments.size - 1])
   start = start_of(history + earlier, last.target)
@@ -35,6 +39,8 @@ pub spec fn first_pass(history: [Step], by: Str, fragments: [Fragment]) -> [Step
 }
 
 pub spec fn second_pass(history: [Step], by: Str, fragments: [Fragment]) -> [Step] {
+  claim are_by(result, by)
+
   fragments.flat_map(each => property_steps(by, start_of(history, each.target), each.block))
 }
 
@@ -59,6 +65,8 @@ pub spec fn path_from(names: [Text]) -> NodePath {
 }
 
 pub spec fn target_steps(by: Str, target: Target) -> [Step] {
+  claim are_by(result, by)
+
   match target {
     :label(label) => [Step { by, action: :need(:label(label)) }]
     :path(names) => path_steps(by, names)
@@ -66,6 +74,8 @@ pub spec fn target_steps(by: Str, target: Target) -> [Step] {
 }
 
 pub spec fn path_steps(by: Str, names: [Text]) -> [Step] {
+  claim are_by(result, by)
+
   if names.is_empty() { return [] }
   path_steps(by, names[..names.size - 1]) + [Step { by, action: :need(:node(path_from(names))) }]
 }
@@ -117,9 +127,9 @@ pub spec fn is_allowed(history: [Step]) -> Bool {
 pub spec fn permits(history: [Step], action: Action) -> Bool {
   match action {
     :need(thing) => exists(history, thing)
-    :open(path, _) => exists(history, :node(path)) and path.depth() < max_node_depth
+    :open(path, _) => path.depth() < max_node_depth
     :put_label(path, label) => (holder_of(history, label) else path) == path
-    :set(path, _, _) => exists(history, :node(path))
+    :set(_, _, _) => true
   }
 }
 
@@ -138,6 +148,8 @@ pub spec fn exists(history: [Step], thing: Thing) -> Bool {
 
 // A node or a label belongs to the overlay that first added it.
 pub spec fn maker_of(history: [Step], thing: Thing) -> Str? {
+  claim if result is some(maker) { has_steps_by(history, maker) }
+
   last = try history.last()
   if maker_of(history[..history.size - 1], thing) is some(maker) { return maker }
   if last.action.adds() == thing { last.by } else { none }
@@ -159,10 +171,14 @@ pub spec fn holder_of(history: [Step], label: Str) -> NodePath? {
   if last.action is :put_label(path, put) and put == label { path } else { none }
 }
 
+pub spec fn has_parents(history: [Step]) -> Bool {
+  every path: NodePath {
+    if exists(history, :node(path)) and path is :child(parent, _) { exists(history, :node(parent)) }
+  }
+}
+
 // The latest value wins.
 pub spec fn value_of(history: [Step], path: NodePath, name: Str) -> Frozen<Value>? {
-  claim if result is not none and is_allowed(history) { exists(history, :node(path)) }
-
   last = try history.last()
   if last.action is :set(at, key, value) and at == path and key == name { return value }
   value_of(history[..history.size - 1], path, name)
@@ -203,4 +219,18 @@ pub spec fn names(history: [Step], action: Action, thing: Thing) -> Bool {
 
 pub spec fn has_steps_by(history: [Step], by: Str) -> Bool {
   any step in history { step.by == by }
+}
+
+pub spec fn are_by(steps: [Step], by: Str) -> Bool {
+  every step in steps { step.by == by }
+}
+
+// Taking an overlay out.
+
+pub spec fn without(history: [Step], gone: Str) -> [Step] {
+  history.filter(step => step.by != gone)
+}
+
+pub spec fn is_spare(history: [Step], gone: Str) -> Bool {
+  every step in history { step.by == gone or not references(history, step.by, gone) }
 }

@@ -73,7 +73,7 @@ pub type Tree {
   }
 
   // The tree holds just what its history calls for.
-  claim is_allowed(@history)
+  claim is_allowed(@history) and history.has_parents(@history)
   claim @has_all_of_history()
   claim @nodes_match_history()
   claim @children_match_history()
@@ -182,6 +182,10 @@ fn Tree.find_child(self, parent: Id<Node>, name: Str) -> Id<Node>? {
 }
 
 pub spec fn Tree.has_layer(self, name: Str) -> Bool { @layers.find(name) is not none }
+
+pub proof fn Tree.only_layers_have_steps(self, name: Str) {
+  claim if history.has_steps_by(@history, name) { @has_layer(name) }
+}
 
 // Returns the tree with the overlay applied, as a new layer of that name.
 pub fn Tree.with_overlay(take self, name: Str, applied: Overlay) -> Tree fails Conflict {
@@ -346,7 +350,7 @@ fn Tree.open_child(edit self, layer: Id<Layer>, parent: Id<Node>, name: Str) -> 
   claim if succeeds { @is_at(result, path) }
 
   if @find_child(parent, name) is some(child) {
-    proof history.parents_exist(@history, above, name)
+    proof history.depth_is_limited(@history, above, name)
     _ = @node_uses.add(layer, child, ())
     @history = proof_only(@history + [step])
     return child
@@ -356,9 +360,6 @@ fn Tree.open_child(edit self, layer: Id<Layer>, parent: Id<Node>, name: Str) -> 
   if depth >= max_node_depth { fail Conflict.too_deep }
 
   prove every id: Id<Node> { not @is_at(id, path) }
-  prove every below: Text { not exists(@history, :node(:child(path, below))) } by {
-    history.parents_exist(@history, path, below)
-  }
 
   child = @nodes.add(
     Place { parent, name },

@@ -83,13 +83,18 @@ spec fn Tree.labels_match_history(self) -> Bool {
 }
 
 spec fn Tree.properties_match_history(self) -> Bool {
-  every id: Id<Node> {
+  (every id: Id<Node> {
     if @nodes.get(id) is some(node) {
       every name: Text {
         node.properties.get(name) == value_of(@history, node.path, name)
       }
     }
-  }
+  })
+    and every path: NodePath {
+      every name: Text {
+        if value_of(@history, path, name) is not none { exists(@history, :node(path)) }
+      }
+    }
 }
 
 spec fn Tree.layers_match_history(self) -> Bool {
