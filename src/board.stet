@@ -25,6 +25,9 @@ pub type Board {
   claim has_unique_names(@base.value, @overlays)
   claim has_layers(@live.value, @base.value, @overlays)
 
+  claim @overlays.size <= max_overlays
+  claim @overlays.sum(each => each.source_size) <= max_total_size
+
 spec fn history_of(base: [Step], overlays: [Loaded]) -> [Step] {
   last = overlays.last() else return base
   earlier = history_of(base, overlays[..overlays.size - 1])
@@ -89,6 +92,7 @@ pub spec fn Board.accepts(self, added: Loaded) -> Bool {
 }
 
 pub fn Board.load(edit self, take added: Loaded) fails LoadRefusal {
+  claim never panics except ["deep recursion"]
   claim if fails { identical(self, old self) }
   claim if succeeds {
     identical(@overlays, old @overlays + [added]) and identical(@base, old @base)
@@ -112,6 +116,7 @@ pub fn Board.load(edit self, take added: Loaded) fails LoadRefusal {
 
 // The tree is built again from the base, so there's no undoing to get wrong.
 pub fn Board.unload(edit self, name: Str) fails UnloadRefusal {
+  claim never panics except ["deep recursion"]
   claim if fails { identical(self, old self) }
   claim identical(@base, old @base)
   claim match (old self).position_of(name) {

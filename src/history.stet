@@ -177,6 +177,13 @@ pub spec fn has_parents(history: [Step]) -> Bool {
   }
 }
 
+// All that these steps add is there.
+pub spec fn has_added(history: [Step], steps: [Step]) -> Bool {
+  every step in steps {
+    if step.action.adds() is some(thing) { exists(history, thing) }
+  }
+}
+
 // The latest value wins.
 pub spec fn value_of(history: [Step], path: NodePath, name: Str) -> Frozen<Value>? {
   last = try history.last()

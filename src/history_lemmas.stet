@@ -20,6 +20,22 @@ pub proof fn makers_stay(start: [Step], rest: [Step], thing: Thing) {
   claim if maker_of(start, thing) is some(maker) { maker_of(start + rest, thing) == maker }
 }
 
+pub proof fn steps_add(start: [Step], steps: [Step]) { claim has_added(start + steps, steps) }
+
+pub proof fn child_was_added(history: [Step], by: Str, path: NodePath, block: Block, at: Int) {
+  require 0 <= at < block.children.size, has_added(history, node_steps(by, path, block))
+
+  spec child = block.children[at]
+  claim exists(history, :node(:child(path, child.name)))
+  claim has_added(history, node_steps(by, :child(path, child.name), child.block))
+
+  before = label_steps(by, path, block.labels) + child_steps(by, path, block.children[..at])
+  opening = Step { by, action: :open(path, child.name) }
+  below = node_steps(by, :child(path, child.name), child.block)
+  prove (before + [opening] + below).is_prefix_of(node_steps(by, path, block))
+  prove has_added(history, before + [opening] + below)
+}
+
 pub proof fn path_steps_grow(by: Str, names: [Text], count: Int) {
   require 0 <= count <= names.size
   claim path_steps(by, names[..count]).is_prefix_of(path_steps(by, names))

@@ -214,12 +214,12 @@ fn Tree.add_all_nodes(edit self, layer: Id<Layer>, fragments: [Fragment]) -> Lis
   spec steps = history.first_pass(old @history, by, fragments)
   proved require @layers.has(layer)
   claim if succeeds { @took(old self, steps) } else { (old self).refuses(steps) }
-  claim if succeeds { @has_targets(result, fragments) }
+  claim if succeeds { @has_targets(by, result, fragments) }
 
   var targets = List<Id<Node>>()
   for at, fragment in fragments {
     invariant @took(old self, history.first_pass(old @history, by, fragments[..at]))
-    invariant @has_targets(targets, fragments[..at])
+    invariant @has_targets(by, targets, fragments[..at])
 
     spec reaching = history.target_steps(by, fragment.target)
     spec below = history.node_steps(by, start_of(@history, fragment.target), fragment.block)
@@ -228,6 +228,7 @@ fn Tree.add_all_nodes(edit self, layer: Id<Layer>, fragments: [Fragment]) -> Lis
     prove @is_due(reaching, old self, steps)
 
     node = @use_target(layer, fragment.target) else fail Conflict.no_such_target(fragment.target)
+    proof history.steps_add(@history, below)
     @add_nodes_and_labels(layer, node, fragment.block)
     targets.push(node)
   }
@@ -239,7 +240,7 @@ fn Tree.set_all_properties(edit self, layer: Id<Layer>, targets: [Id<Node>], fra
     fails Conflict {
   spec by = (old self).name_of(layer)
   spec steps = history.second_pass(old @history, by, fragments)
-  proved require @layers.has(layer) and @has_targets(targets, fragments)
+  proved require @layers.has(layer) and @has_targets(by, targets, fragments)
   claim if succeeds { @took(old self, steps) } else { (old self).refuses(steps) }
 
   for at, fragment in fragments {
@@ -395,7 +396,7 @@ fn Tree.set_properties(edit self, layer: Id<Layer>, node: Id<Node>, block: Block
   spec by = (old self).name_of(layer)
   spec path = (old self).place_of(node)
   spec steps = history.property_steps(by, path, block)
-  proved require @layers.has(layer) and @nodes.has(node)
+  proved require @layers.has(layer) and @nodes.has(node) and @has_nodes(by, node, block)
   claim if succeeds { @took(old self, steps) } else { (old self).refuses(steps) }
 
   for at, property in block.properties {
@@ -411,6 +412,7 @@ fn Tree.set_properties(edit self, layer: Id<Layer>, node: Id<Node>, block: Block
 
     spec below = history.property_steps(by, :child(path, child.name), child.block)
     prove @is_due(below, old self, steps)
+    proof history.child_was_added(old @history, by, path, block, at)
     child_node = @find_child(node, child.name) else panic("the nodes were added first")
     @set_properties(layer, child_node, child.block)
   }

@@ -164,12 +164,21 @@ spec fn Tree.grew_from(self, earlier: Tree) -> Bool {
     and (every label: Text {
       if holder_of(earlier.history, label) is some(holder) { holder_of(@history, label) == holder }
     })
+    and (every thing: Thing {
+      if exists(earlier.history, thing) { exists(@history, thing) }
+    })
     and identical(@layers, earlier.layers)
 }
 
-spec fn Tree.has_targets(self, targets: [Id<Node>], fragments: [Fragment]) -> Bool {
-  targets.size == fragments.size
-    and every at, node in targets { @is_target(node, fragments[at].target) }
+// The first pass has been over these fragments, and started each at the node that's listed for it.
+spec fn Tree.has_targets(self, by: Str, targets: [Id<Node>], fragments: [Fragment]) -> Bool {
+  targets.size == fragments.size and every at, node in targets {
+    @is_target(node, fragments[at].target) and @has_nodes(by, node, fragments[at].block)
+  }
+}
+
+spec fn Tree.has_nodes(self, by: Str, node: Id<Node>, block: Block) -> Bool {
+  history.has_added(@history, history.node_steps(by, @place_of(node), block))
 }
 
 spec fn Tree.is_target(self, node: Id<Node>, target: Target) -> Bool {
