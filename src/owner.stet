@@ -21,21 +21,29 @@ pub fn serve(take start: Board) {
 // runs on a draft, where a panic can't lose it.
 pub fn handle(edit current: Board, request: Request) -> Text {
   claim is_truthful(result, request, old current, current)
+  claim is_right(result, request, old current)
+    or (report_stop called and result == protocol.trouble(stopped))
 
   (next, reply) = tasks.isolated(() => {
     var draft = copy current
     answered = answer(edit draft, request)
     (draft, answered)
   }) catch report {
-    logging.error("a request was stopped", [
-      ("request", "{request.summary()}"),
-      ("reason", "{report}"),
-    ])
-    return protocol.trouble("the server couldn't do that, and nothing has changed")
+    report_stop(request, report)
+    return protocol.trouble(stopped)
   }
 
   current = next
   reply
+}
+
+const stopped = "the server couldn't do that, and nothing has changed"
+
+fn report_stop(request: Request, report: tasks.StopReport) {
+  logging.error("a request was stopped", [
+    ("request", "{request.summary()}"),
+    ("reason", "{report}"),
+  ])
 }
 
 // A load or an unload that's answered with `ok` has been made. Nothing else changes the board.
@@ -49,7 +57,26 @@ spec fn is_truthful(reply: Str, request: Request, earlier: Board, now: Board) ->
   }
 }
 
+// The reply to a load or an unload is the one that the board's rules call for.
+spec fn is_right(reply: Str, request: Request, earlier: Board) -> Bool {
+  match request {
+    :load(added) => reply.starts_with("ok") == earlier.accepts(added)
+    :unload(name) => match earlier.position_of(name) {
+      none => reply.starts_with("refused")
+      some(at) => if earlier.blockers(at).is_empty() {
+        reply.starts_with("ok")
+      } else {
+        reply == "refused: it's referenced by {earlier.blockers(at).join(", ")}\n.\n"
+      }
+    }
+    :why(_) | :list | :dump(_) => true
+  }
+}
+
 fn answer(edit current: Board, request: Request) -> Text {
+  claim is_truthful(result, request, old current, current)
+  claim is_right(result, request, old current)
+
   match request {
     :load(added) => load(edit current, added)
     :unload(name) => unload(edit current, name)
@@ -60,6 +87,9 @@ fn answer(edit current: Board, request: Request) -> Text {
 }
 
 fn load(edit current: Board, added: Loaded) -> Text {
+  claim is_truthful(result, :load(added), old current, current)
+  claim is_right(result, :load(added), old current)
+
   current.load(added) catch refusal { return refuse_load(added.name, refusal.text()) }
   logging.info("loaded", [("overlay", "{added.name}")])
   protocol.ok("")
@@ -72,6 +102,9 @@ pub fn refuse_load(name: Str, reason: Str) -> Text {
 }
 
 fn unload(edit current: Board, name: Str) -> Text {
+  claim is_truthful(result, :unload(name), old current, current)
+  claim is_right(result, :unload(name), old current)
+
   current.unload(name) catch refusal {
     logging.warn("unload refused", [("overlay", "{name}"), ("reason", "{refusal.text()}")])
     return protocol.refused(refusal.text())
