@@ -12,7 +12,6 @@ proof fn Board.can_spare(self, position: Int) {
   claim identical(history_of(@base.history, remaining), without(@live.history, gone))
   claim is_allowed(without(@live.history, gone))
 
-  @base.only_layers_have_steps(gone)
   prove every step in @live.history {
     step.by == gone or not references(@live.history, step.by, gone)
   } by {
@@ -76,16 +75,13 @@ proof fn others_are_kept(base: [Step], overlays: [Loaded], position: Int) {
   earlier = overlays[..overlays.size - 1]
   before = history_of(base, earlier)
   own = steps_of(before, last.name, last.contents.value)
-  remaining = overlays[..position] + overlays[position + 1..]
   if position == earlier.size {
     steps_have_owners(base, earlier, gone)
-    prove identical(remaining, earlier)
     prove identical(without(before + own, gone), before)
   } else {
     history.start_is_spare(before, own, gone)
     others_are_kept(base, earlier, position)
     history.steps_are_kept(before, last.name, last.contents.value, gone)
-    prove identical(remaining, earlier[..position] + earlier[position + 1..] + [last])
     prove identical(without(before + own, gone), without(before, gone) + own)
   }
 }

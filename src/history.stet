@@ -80,6 +80,7 @@ pub spec fn path_steps(by: Str, names: [Text]) -> [Step] {
   path_steps(by, names[..names.size - 1]) + [Step { by, action: :need(:node(path_from(names))) }]
 }
 
+// The first pass over a block opens each node, and puts the labels on.
 pub spec fn node_steps(by: Str, path: NodePath, block: Block) -> [Step] {
   label_steps(by, path, block.labels) + child_steps(by, path, block.children)
 }
@@ -95,6 +96,7 @@ pub spec fn child_steps(by: Str, path: NodePath, children: [Child]) -> [Step] {
   })
 }
 
+// The second pass needs each label that a value has, and then sets the value.
 pub spec fn property_steps(by: Str, path: NodePath, block: Block) -> [Step] {
   settings(by, path, block.properties) + child_settings(by, path, block.children)
 }
@@ -163,6 +165,7 @@ pub spec fn Action.adds(self) -> Thing? {
   }
 }
 
+// The node that has this label.
 pub spec fn holder_of(history: [Step], label: Str) -> NodePath? {
   claim (result is not none) == exists(history, :label(label))
 
@@ -238,6 +241,7 @@ pub spec fn without(history: [Step], gone: Str) -> [Step] {
   history.filter(step => step.by != gone)
 }
 
+// No other overlay references this one.
 pub spec fn is_spare(history: [Step], gone: Str) -> Bool {
   every step in history { step.by == gone or not references(history, step.by, gone) }
 }

@@ -33,7 +33,6 @@ pub proof fn child_was_added(history: [Step], by: Str, path: NodePath, block: Bl
   opening = Step { by, action: :open(path, child.name) }
   below = node_steps(by, :child(path, child.name), child.block)
   prove (before + [opening] + below).is_prefix_of(node_steps(by, path, block))
-  prove has_added(history, before + [opening] + below)
 }
 
 pub proof fn path_steps_grow(by: Str, names: [Text], count: Int) {
@@ -106,13 +105,10 @@ pub proof fn references_stay(start: [Step], rest: [Step], user: Str, maker: Str)
     uses_stay(start, rest, user, thing)
     makers_stay(start, rest, thing)
     root_has_no_maker(start + rest)
-    root_has_no_maker(start)
   }
 
   prove every thing: Thing {
     if uses(start + rest, user, thing) and not has_steps_by(rest, user) { uses(start, user, thing) }
-  } by {
-    uses_stay(start, rest, user, thing)
   }
 }
 
@@ -139,29 +135,22 @@ proof fn others_keep_holders(history: [Step], gone: Str, label: Str) {
   }
 }
 
+// All that another overlay's step names is still there, so the step is still allowed.
 pub proof fn rest_is_allowed(history: [Step], gone: Str) {
   require is_allowed(history), is_spare(history, gone)
   claim is_allowed(without(history, gone))
 
   if history.last() is some(last) {
     earlier = history[..history.size - 1]
-    prove identical(history, earlier + [last])
-    start_is_spare(earlier, [last], gone)
+    start_is_spare(earlier, [last], gone)  // Nothing referenced it one step ago either.
     rest_is_allowed(earlier, gone)
     if last.by != gone {
-      prove not references(history, last.by, gone)
       prove every thing: Thing {
         if names(earlier, last.action, thing) { maker_of(earlier, thing) != gone }
-      } by {
-        prove if exists(earlier, thing) and names(earlier, last.action, thing) {
-          uses(history, last.by, thing)
-        }
       }
 
       if last.action is :need(thing) { others_keep_makers(earlier, gone, thing) }
       if last.action is :put_label(_, label) { others_keep_holders(earlier, gone, label) }
-      prove permits(without(earlier, gone), last.action)
-      prove identical(without(history, gone), without(earlier, gone) + [last])
     }
   }
 }
@@ -184,9 +173,6 @@ proof fn targets_are_used(history: [Step], by: Str, fragments: [Fragment], at: I
     through = before + [Step { by, action: :need(:label(label)) }]
     whole = history + first_pass(history, by, fragments)
     first_pass_grows(history, by, fragments, at + 1)
-    prove identical(fragments[..at + 1][..at], fragments[..at])
-    prove through.is_prefix_of(history + first_pass(history, by, fragments[..at + 1]))
-    prove identical(whole, through + whole[through.size..])
     makers_stay(history, first_pass(history, by, fragments[..at]), :label(label))
     uses_stay(through, whole[through.size..], by, :label(label))
   }
@@ -234,7 +220,6 @@ pub proof fn steps_are_kept(history: [Step], by: Str, overlay: Overlay, gone: St
   first = first_pass(history, by, fragments)
   second = second_pass(history + first, by, fragments)
   start_is_spare(history + first, second, gone)
-  prove not references(history + first, by, gone)
   prove every at, each in fragments {
     if each.target is :label(label) { maker_of(history, :label(label)) != gone }
   } by {

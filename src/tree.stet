@@ -183,10 +183,6 @@ fn Tree.find_child(self, parent: Id<Node>, name: Str) -> Id<Node>? {
 
 pub spec fn Tree.has_layer(self, name: Str) -> Bool { @layers.find(name) is not none }
 
-pub proof fn Tree.only_layers_have_steps(self, name: Str) {
-  claim if history.has_steps_by(@history, name) { @has_layer(name) }
-}
-
 // Returns the tree with the overlay applied, as a new layer of that name.
 pub fn Tree.with_overlay(take self, name: Str, applied: Overlay) -> Tree fails Conflict {
   spec steps = history.steps_of(old @history, name, applied)
@@ -225,7 +221,6 @@ fn Tree.add_all_nodes(edit self, layer: Id<Layer>, fragments: [Fragment]) -> Lis
     spec below = history.node_steps(by, start_of(@history, fragment.target), fragment.block)
     proof history.first_pass_grows(old @history, by, fragments, at + 1)
     prove @is_due(reaching + below, old self, steps)
-    prove @is_due(reaching, old self, steps)
 
     node = @use_target(layer, fragment.target) else fail Conflict.no_such_target(fragment.target)
     proof history.steps_add(@history, below)
@@ -443,44 +438,29 @@ fn Tree.set_property(edit self, layer: Id<Layer>, node: Id<Node>, property: Prop
 // `user`.
 pub fn Tree.references(self, user: Str, maker: Str) -> List<Reference> {
   proved require @has_layer(user) and @has_layer(maker)
-  claim (not result.is_empty()) == history.references(@history, user, maker)
   claim every reference: Reference {
-    result.has(reference)
-      == (@thing_at(reference) is some(thing)
-        and uses(@history, user, thing)
-        and maker_of(@history, thing) == maker)
+    result.has(reference) == @is_reference(reference, user, maker)
   }
+
+  claim (not result.is_empty()) == history.references(@history, user, maker)
 
   user_layer = @layers.find(user) else panic("the user is a layer of this tree")
   maker_layer = @layers.find(maker) else panic("the maker is a layer of this tree")
 
   labels = @label_uses.rights_of(user_layer).filter(id => @layer_labels.owner_of(id) == maker_layer)
   nodes = @node_uses.rights_of(user_layer).filter(id => @layer_nodes.owner_of(id) == maker_layer)
-  prove every id: Id<Label> {
-    labels.has(id)
-      == (@labels.get(id) is some(label)
-        and uses(@history, user, :label(label.name))
-        and maker_of(@history, :label(label.name)) == maker)
-  }
-
-  prove every id: Id<Node> {
-    nodes.has(id)
-      == (@nodes.get(id) is some(node)
-        and uses(@history, user, :node(node.path))
-        and maker_of(@history, :node(node.path)) == maker)
-  }
-
   found = labels.map(id => Reference.label(id)) + nodes.map(id => Reference.node(id))
+
+  prove every id: Id<Label> { labels.has(id) == @is_reference(:label(id), user, maker) }
+  prove every id: Id<Node> { nodes.has(id) == @is_reference(:node(id), user, maker) }
   prove every id: Id<Label> { found.has(:label(id)) == labels.has(id) }
   prove every id: Id<Node> { found.has(:node(id)) == nodes.has(id) }
-  prove every thing: Thing {
-    if uses(@history, user, thing) and maker_of(@history, thing) == maker {
-      not (labels.is_empty() and nodes.is_empty())
-    }
-  } by {
-    cases thing
+  prove every reference: Reference {
+    found.has(reference) == @is_reference(reference, user, maker)
   }
 
+  prove if found.first() is some(first) { @is_reference(first, user, maker) }
+  proof @references_have_ids(user, maker)
   found
 }
 

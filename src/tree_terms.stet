@@ -20,6 +20,33 @@ spec fn Tree.thing_at(self, reference: Reference) -> Thing? {
   }
 }
 
+spec fn Tree.is_reference(self, reference: Reference, user: Str, maker: Str) -> Bool {
+  thing = @thing_at(reference) else return false
+  uses(@history, user, thing) and maker_of(@history, thing) == maker
+}
+
+proof fn Tree.references_have_ids(self, user: Str, maker: Str) {
+  claim history.references(@history, user, maker)
+    == any reference: Reference { @is_reference(reference, user, maker) }
+
+  prove every id: Id<Node> {
+    if @nodes.get(id) is some(node) { @thing_at(:node(id)) == :node(node.path) }
+  }
+
+  prove every id: Id<Label> {
+    if @labels.get(id) is some(label) { @thing_at(:label(id)) == :label(label.name) }
+  }
+
+  prove every thing: Thing {
+    if exists(@history, thing) {
+      any reference: Reference { @thing_at(reference) == thing }
+    }
+  } by {
+    cases thing
+  }
+}
+
+// No node or label of the history's is missing.
 spec fn Tree.has_all_of_history(self) -> Bool {
   (every path: NodePath {
     if exists(@history, :node(path)) {
