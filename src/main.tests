@@ -226,6 +226,16 @@ test "quit closes the connection, and so does a line that isn't a command" with 
   })
 }
 
+test "a silent shell is dropped after an hour, or five minutes into a load" with scenarios {
+  (opening, limit) = each(("list\n", 1h), ("load a\n/ \{ half \{ }; };\n", 5m))
+  with_server(() => {
+    _ = send("a", opening)
+    expect not write_bytes("a", "", limit - 10s).is_closed()
+    expect write_bytes("a", "", 20s).is_closed()
+    expect send("b", "list\n") == ok
+  })
+}
+
 test "a shutdown doesn't wait for an idle client" with scenarios {
   with_server(() => {
     expect send("a", "dump\n").starts_with("ok\n")
