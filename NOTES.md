@@ -34,5 +34,6 @@
 - The log cuts a refusal's reason off at about 1,000 bytes. The client gets all of it.
 - A dump lists labels, properties and children in the order they were first added, and prints cells
   in hexadecimal.
+- A request that the server can't finish, as when memory runs out, gets an error and changes nothing.
 - A base tree that can't be read, or that breaks a rule, stops the server with exit code 2.
 - A connection is closed after an hour of silence, or five minutes in the middle of a request.

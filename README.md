@@ -73,25 +73,37 @@ second for a command, and about 800 MB.
 
 ## What's proved and what's tested
 
+The proofs start from an overlay that has been parsed. src/history.stet says what one means: which
+nodes, labels and values it adds, what it references, and when it has to be refused. The proofs are
+against that, so read it to judge them.
+
 Proved:
 - After every load and unload, the live tree is exactly what applying the loaded overlays to the
-  base, in the order they were loaded, would give.
+  base, in the order they were loaded, would give. It has all the nodes and labels that they and the
+  base add, and no others, and each property has the latest value that was set.
 - Every reference in the live tree is to a label that exists, and every label is on a node that
-  exists. No two nodes share a label.
-- A refused load or unload changes nothing.
-- Unloading a loaded overlay is refused just when a later one is recorded as referencing its labels
-  or nodes, and the refusal holds just those overlays' names. Recording what an overlay adds and
-  references is only tested.
-
-Checked on every unload: that the remaining overlays still load. If they didn't, the client would get
-an error and the tree would stay as it was.
+  exists. No two nodes share a label, and no two loaded overlays share a name.
+- A load is accepted just when there's room, its name is free, its targets and the labels in its
+  values exist, none of its labels is on another node, and no node would be too deep.
+- Unloading a loaded overlay is refused just when a later one references its labels or nodes. The
+  reply names just those overlays, once each and oldest first.
+- After any other unload, the remaining overlays still load, and each lands on the same nodes as
+  before.
+- A load or an unload that's answered with `ok` has been made. No other request changes anything,
+  whether it was refused, only looked, or was stopped partway.
+- Working out a load or an unload can't panic. It can still run out of memory or stack, and the
+  request is then stopped, with an error in place of the answer above.
 
 Only tested:
-- What applying an overlay does, which loads are accepted, and which references are recorded. These
-  are compared with a plain model over random sessions (src/model.tests).
-- Parsing, dumps, the wording of replies, `why`, the log, the limits, and shells that act at once.
+- Parsing, reading the base, and the limits on an overlay's name and text.
+- The text of `dump`, `list` and `why`, including the order of a dump, and the reason that's given
+  for a refused load. The lookups behind `dump` and `why` are proved, but not how they're written
+  out. Whole replies are compared with a plain model's over random sessions (src/model.tests).
+- That requests are taken one at a time, and each reply goes to the shell that asked. Several shells
+  that work at once are checked against the same model (src/main.tests).
+- The log, timeouts and shutdown.
 - The largest inputs, on the built server (test/largest.py). slow/largest.sh adds the trees with the
-  most nodes, and running out of memory.
+  most nodes, and running out of memory. src/owner.tests stops a request with a panic.
 
 ## The code
 
@@ -102,3 +114,5 @@ Only tested:
 | board.stet | the loaded overlays, and the rules for loading and unloading |
 | tree.stet, dump.stet | the tree, how an overlay is applied to it, and how it's printed |
 | overlay.stet, value.stet, names.stet | the source language |
+| history.stet | what overlays mean, for the proofs; none of it runs |
+| tree_terms.stet, history_lemmas.stet, board_lemmas.stet | the proofs' terms and lemmas |
