@@ -213,6 +213,18 @@ test "shells that work at once get the replies of some one-at-a-time order" (see
   )
 }
 
+test "a shell may send all of its commands before it reads a large reply" with scenarios {
+  with_server(() => {
+    source = "/ \{ firmware = \"{"x".repeat(500_000)}\"; };"
+    expect load("a", "first", source) == ok
+    tree = send("a", "dump\n")
+    expect tree.size > 500_000
+
+    replies = send("a", "dump\nload second\n{source}\n.\nlist\n")
+    expect replies.strip_prefix(tree) == ok + "ok\nfirst\nsecond\n.\n"
+  })
+}
+
 test "quit closes the connection, and so does a line that isn't a command" with scenarios {
   with_server(() => {
     goodbye = write_bytes("a", "quit\ndump\n", 1s)
