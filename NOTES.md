@@ -37,3 +37,6 @@
 - A request that the server can't finish, as when memory runs out, gets an error and changes nothing.
 - A base tree that can't be read, or that breaks a rule, stops the server with exit code 2.
 - A connection is closed after an hour of silence, or five minutes in the middle of a request.
+- A shell may send many commands without waiting, and each reply is sent as soon as it's ready. A
+  shell that leaves a large reply unread is dropped after a minute, so it can't count on sending more
+  than 16 MiB before it reads.

@@ -11,6 +11,9 @@ import ./protocol { Request }
 
 const max_command_size = 8192
 
+// How much a shell may send ahead of a reply that it hasn't read. It's several full boards' worth.
+const max_sent_ahead = 4 * board.max_total_size
+
 // An engineer's shell can sit unused for a long time.
 pub const options: listener.Options = listener.Options {
   idle_timeout: 1h,
@@ -38,14 +41,20 @@ pub fn handle_connection(edit connection: listener.Connection) {
         some(target) => ask_owner(:dump(target))
         none => protocol.trouble("expected a /path or a &label")
       }
-      ["quit"] => return connection.send(protocol.ok(""))
+      ["quit"] => return send_reply(edit connection, protocol.ok(""))
       // What follows could be an overlay's text, or another protocol, so it mustn't run as
       // commands.
-      else => return connection.send(protocol.trouble(usage))
+      else => return send_reply(edit connection, protocol.trouble(usage))
     }
 
-    connection.send(reply)
+    send_reply(edit connection, reply)
   }
+}
+
+// A plain `send` would hold the reply back while later commands wait for the owner, and would get
+// stuck on a shell that's still writing.
+fn send_reply(edit connection: listener.Connection, reply: Str) {
+  connection.send_while_reading(reply, max_sent_ahead)
 }
 
 // The overlay is read and parsed here, so that a slow client doesn't hold up the owner.

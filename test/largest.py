@@ -25,9 +25,12 @@ class Shell:
         self.stream = socket.create_connection(("127.0.0.1", PORT), timeout=120).makefile("rw")
 
     def ask(self, request):
-        """Returns the lines of the reply, without the final dot."""
         self.stream.write(request + "\n")
         self.stream.flush()
+        return self.reply()
+
+    def reply(self):
+        """Returns the lines of the next reply, without the final dot."""
         lines = []
         while (line := self.stream.readline()) != ".\n":
             assert line, "the server closed the connection"
@@ -96,6 +99,16 @@ def longest_values(shell):
         assert shell.ask(f"unload {name}") == ["ok"]
 
 
+def most_sent_ahead(shell):
+    """Sends 16 MiB behind a dump that's too large for the sockets' buffers."""
+    for name in "abcd":
+        source = many_nodes(name) if ALL_NODES else f"/{{{name}=<" + "0 " * 500_000 + ">;};"
+        assert shell.load(name, source) == ["ok"]
+    tree = shell.ask("dump")
+    assert shell.ask("dump" + "\nload extra\n".ljust(16 << 20, "x")[:-2] + "\n.") == tree
+    assert shell.reply() == [f"refused: an overlay may have at most {MAX_SOURCE} bytes"]
+
+
 def out_of_memory(shell):
     """Loads until the owner runs out of memory, which mustn't cost it the tree."""
     loaded = []
@@ -127,5 +140,6 @@ run(oversized_overlays)
 run(most_nodes, options=["--base", "base.dts"])
 run(most_overlays)
 run(longest_values)
+run(most_sent_ahead, options=["--base", "base.dts"])
 if ALL_NODES:
     run(out_of_memory, settings=[("STET_MEMORY", "300M")])
