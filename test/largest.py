@@ -18,6 +18,7 @@ ALL_NODES = "--all-nodes" in sys.argv
 LEAVES = SHORT_NAMES + [f"{name}0" for name in SHORT_NAMES[:29_000]]  # about as many as fit
 if not ALL_NODES:
     LEAVES = LEAVES[:2000]
+STOPPED = ["error: the server couldn't do that, and nothing has changed"]
 
 
 class Shell:
@@ -109,6 +110,11 @@ def most_sent_ahead(shell):
     assert shell.reply() == [f"refused: an overlay may have at most {MAX_SOURCE} bytes"]
 
 
+def no_memory_to_parse(shell):
+    assert shell.load("flags", padded("/{" + "f;" * (MAX_SOURCE // 2 - 3) + "};")) == STOPPED
+    assert shell.ask("list") == ["ok"]
+
+
 def out_of_memory(shell):
     """Loads until the owner runs out of memory, which mustn't cost it the tree."""
     loaded = []
@@ -117,7 +123,7 @@ def out_of_memory(shell):
         if reply != ["ok"]:
             break
         loaded.append(name)
-    assert reply == ["error: the server couldn't do that, and nothing has changed"]
+    assert reply == STOPPED
     assert loaded and shell.ask("list") == ["ok", *loaded]
     for name in reversed(loaded):
         assert shell.ask(f"unload {name}") == ["ok"]
@@ -141,5 +147,6 @@ run(most_nodes, options=["--base", "base.dts"])
 run(most_overlays)
 run(longest_values)
 run(most_sent_ahead, options=["--base", "base.dts"])
+run(no_memory_to_parse, settings=[("STET_MEMORY", "60M")])
 if ALL_NODES:
     run(out_of_memory, settings=[("STET_MEMORY", "300M")])
