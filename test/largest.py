@@ -20,6 +20,19 @@ if not ALL_NODES:
     LEAVES = LEAVES[:2000]
 STOPPED = ["error: the server couldn't do that, and nothing has changed"]
 
+# For each part of the language, the text that takes the most memory: its start, item and end.
+DENSE_SHAPES = [
+    ("", "/{};", ""),
+    ("", "l:", "/{};"),
+    ("/{", "n{};", "};"),
+    ("/{", "f;", "};"),
+    ("/{p=<", "0 ", ">;};"),
+    ("r:/{p=<", "&r", ">;};"),
+    ("/{p=<>", ",<>", ";};"),
+    ("/{p=[", "00", "];};"),
+    ('/{p="', "s", '";};'),
+]
+
 
 class Shell:
     def __init__(self):
@@ -115,6 +128,30 @@ def no_memory_to_parse(shell):
     assert shell.ask("list") == ["ok"]
 
 
+def short_of_memory(shell):
+    """However little memory there is, each request is either carried out or gets the error."""
+    loaded = []
+
+    def is_done(request):
+        reply = shell.ask(request)
+        assert reply == STOPPED or reply[0] == "ok", reply
+        outcomes.add((request.split()[0], reply == STOPPED))
+        return reply != STOPPED
+
+    for start, item, end in DENSE_SHAPES:
+        for size in [MAX_SOURCE // 4, MAX_SOURCE]:
+            name = f"o{len(loaded)}"
+            source = start + item * ((size - 30) // len(item)) + end
+            if is_done(f"load {name}\n{source}\n."):
+                loaded.append(name)
+                is_done(f"why {name}")
+            is_done("dump")
+            assert shell.ask("list") == ["ok", *loaded]
+
+        while loaded:
+            assert is_done(f"unload {loaded.pop()}")
+
+
 def out_of_memory(shell):
     """Loads until the owner runs out of memory, which mustn't cost it the tree."""
     loaded = []
@@ -148,5 +185,11 @@ run(most_overlays)
 run(longest_values)
 run(most_sent_ahead, options=["--base", "base.dts"])
 run(no_memory_to_parse, settings=[("STET_MEMORY", "60M")])
+
+outcomes = set()
+for megabytes in [20, 30, 45, 70, 100, 150]:
+    run(short_of_memory, settings=[("STET_MEMORY", f"{megabytes}M")])
+assert {("load", True), ("load", False), ("dump", False)} <= outcomes
+
 if ALL_NODES:
     run(out_of_memory, settings=[("STET_MEMORY", "300M")])
