@@ -35,6 +35,7 @@
 - A dump lists labels, properties and children in the order they were first added, and prints cells
   in hexadecimal.
 - A request that the server can't finish, as when memory runs out, gets an error and changes nothing.
+  If there isn't even the memory to read a request or to pass on its reply, the connection is closed.
 - A base tree that can't be read, or that breaks a rule, stops the server with exit code 2.
 - A connection is closed after an hour of silence, or five minutes in the middle of a request.
 - A shell may send many commands without waiting, and each reply is sent as soon as it's ready. A

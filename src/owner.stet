@@ -29,8 +29,7 @@ pub fn handle(edit current: Board, request: Request) -> Text {
     answered = answer(edit draft, request)
     (draft, answered)
   }) catch report {
-    report_stop(request, report)
-    return protocol.trouble(stopped)
+    return report_stop(request.summary(), report)
   }
 
   current = next
@@ -39,11 +38,12 @@ pub fn handle(edit current: Board, request: Request) -> Text {
 
 const stopped = "the server couldn't do that, and nothing has changed"
 
-fn report_stop(request: Request, report: tasks.StopReport) {
-  logging.error("a request was stopped", [
-    ("request", "{request.summary()}"),
-    ("reason", "{report}"),
-  ])
+// Logs that a request was stopped, and returns the reply for it.
+pub fn report_stop(summary: Str, report: tasks.StopReport) -> Text {
+  claim result == protocol.trouble(stopped)
+
+  logging.error("a request was stopped", [("request", "{summary}"), ("reason", "{report}")])
+  protocol.trouble(stopped)
 }
 
 // A load or an unload that's answered with `ok` has been made. Nothing else changes the board.

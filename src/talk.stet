@@ -1,5 +1,6 @@
 // Handles one connection: it reads each request, passes it to the owner, and sends the reply.
 import net
+import scan
 import tasks
 import server/listener
 import server/mailbox
@@ -66,11 +67,17 @@ fn load(edit connection: listener.Connection, name: Str) -> Text {
   }
 
   source = bytes.utf8() else return owner.refuse_load(name, "the overlay isn't UTF-8")
-  contents = overlay.parse(source) catch e {
-    return owner.refuse_load(name, "line {e.line}, column {e.column}: {e.message}")
+
+  // A parsed overlay can take dozens of times the memory of its text.
+  contents = tasks.isolated(() => Frozen.of(overlay.parse(source))) catch e {
+    return match e {
+      scan.ParseError(mistake) =>
+        owner.refuse_load(name, "line {mistake.line}, column {mistake.column}: {mistake.message}")
+      tasks.StopReport(report) => owner.report_stop("load {name}", report)
+    }
   }
 
-  ask_owner(:load(Loaded { name, source_size: source.size, contents: Frozen.of(contents) }))
+  ask_owner(:load(Loaded { name, source_size: source.size, contents }))
 }
 
 // Reads up to the line with just a dot. Returns none if the text is too large, but still reads all
