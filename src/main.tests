@@ -152,6 +152,19 @@ test "an unload is refused until the later overlays that reference it are gone" 
   })
 }
 
+test "the log names every overlay that's in the way of an unload" with scenarios {
+  with_server(() => {
+    expect load("a", "sensor", sensor) == ok
+    users: List<Text> = List.filled_by(60, number => "temperature-alarm-{number}")
+    for user in users { expect load("a", user, `&temp { };`) == ok }
+
+    since = checkpoint()
+    reason = "it's referenced by {users.join(", ")}"
+    expect send("a", "unload sensor\n") == "refused: {reason}\n.\n"
+    expect since.was_logged("unload refused overlay=\"sensor\" reason=\"{reason}\"")
+  })
+}
+
 test "only a loaded overlay can be unloaded or asked about" with scenarios {
   name = each("sensor", base_layer)
   with_server(() => {
