@@ -31,7 +31,6 @@
 - A refusal names only the overlays that reference this one directly.
 - `why` is about the tree as it is now, and keeps no history of refusals. It spells out five
   references for each overlay, and counts the rest.
-- The log cuts a refusal's reason off at about 1,000 bytes. The client gets all of it.
 - A dump lists labels, properties and children in the order they were first added, and prints cells
   in hexadecimal.
 - A request that the server can't finish, as when memory runs out, gets an error and changes nothing.

@@ -1,5 +1,6 @@
 // The one task that holds the live tree. It takes requests from all connections, one at a time.
 import logging
+import system { LogField, LogRecord }
 import tasks
 import server/mailbox
 import ./board { Board, Loaded, UnloadRefusal }
@@ -95,9 +96,14 @@ fn load(edit current: Board, added: Loaded) -> Text {
   protocol.ok("")
 }
 
-// Logs the refusal, and returns the reply for it.
-pub fn refuse_load(name: Str, reason: Str) -> Text {
-  logging.warn("load refused", [("overlay", "{name}"), ("reason", "{reason}")])
+pub fn refuse_load(name: Str, reason: Str) -> Text { refuse("load refused", name, reason) }
+
+// Logs the refusal, and returns the reply for it. `logging.warn` would cut a long reason short.
+fn refuse(event: LogLine, name: Str, reason: Str) -> Text {
+  claim result == protocol.refused(reason)
+
+  fields = [LogField.text("overlay", name), LogField.text("reason", reason)]
+  Log.record(LogRecord(event, :warn, fields, max_text_bytes: max(name.size, reason.size)))
   protocol.refused(reason)
 }
 
@@ -105,11 +111,7 @@ fn unload(edit current: Board, name: Str) -> Text {
   claim is_truthful(result, :unload(name), old current, current)
   claim is_right(result, :unload(name), old current)
 
-  current.unload(name) catch refusal {
-    logging.warn("unload refused", [("overlay", "{name}"), ("reason", "{refusal.text()}")])
-    return protocol.refused(refusal.text())
-  }
-
+  current.unload(name) catch refusal { return refuse("unload refused", name, refusal.text()) }
   logging.info("unloaded", [("overlay", "{name}")])
   protocol.ok("")
 }
