@@ -37,6 +37,12 @@ test "a mistake is reported at its line and column" {
   expect complaint(`/ { }`).starts_with("1:6 expected")
 }
 
+test "a name that only starts like an include isn't one" {
+  expect complaint(`/ { #include-cells = <1>; };`) == "none"
+  expect complaint(`/ { #include "a.dtsi" };`) == "1:5 #include isn't supported"
+  expect complaint(`#include<a.h>`) == "1:1 #include isn't supported"
+}
+
 test "names and nesting have limits" {
   expect complaint("/ \{ {"n".repeat(128)}; };") == "none"
   expect complaint("/ \{ {"n".repeat(129)}; };") == "1:5 a name may have at most 128 characters"
