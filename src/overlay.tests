@@ -43,6 +43,25 @@ test "a name that only starts like an include isn't one" {
   expect complaint(`#include<a.h>`) == "1:1 #include isn't supported"
 }
 
+// Each kind of character that a name may have, and the words that mean something to the parser.
+const name_pieces: List<Text> = [
+  "a", "Z", "0", ",", ".", "_", "+", "-", "@", "#", "?", "#include", "__overlay__", "plugin",
+]
+
+test "any name but the two reserved ones can be a property's or a node's" {
+  name = each(name_pieces) + each(name_pieces + [""])
+  source = "/ \{ {name}; {name} \{ {name} = <1>; }; }; &\{/{name}} \{ };"
+  if name == "#include" or name == "__overlay__" {
+    expect parse(source) fails _
+    return
+  }
+
+  [top, again] = parse(source).fragments else panic("there are two fragments")
+  expect top.block.properties.map(each => copy each.name) == [name]
+  expect top.block.children.map(each => copy each.name) == [name]
+  expect again.target == :path([name])
+}
+
 test "names and nesting have limits" {
   expect complaint("/ \{ {"n".repeat(128)}; };") == "none"
   expect complaint("/ \{ {"n".repeat(129)}; };") == "1:5 a name may have at most 128 characters"
