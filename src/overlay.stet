@@ -145,7 +145,7 @@ fn parse_name(edit input: Scanner) -> Text {
 }
 
 const unsupported: List<Text> = [
-  "/delete-node/", "/delete-property/", "/include/", "/memreserve/", "/omit-if-no-ref/", "#include",
+  "/delete-node/", "/delete-property/", "/include/", "/memreserve/", "/omit-if-no-ref/",
 ]
 
 fn reject_unsupported(edit input: Scanner) {
@@ -153,4 +153,8 @@ fn reject_unsupported(edit input: Scanner) {
   for directive in unsupported {
     if input.rest.starts_with(directive) { fail input.error("{directive} isn't supported") }
   }
+
+  // A name may start the same way, so this has to be a whole word.
+  var ahead = copy input
+  if ahead.eat_keyword("#include", name_bytes) { fail input.error("#include isn't supported") }
 }
