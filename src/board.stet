@@ -13,7 +13,7 @@ pub data Loaded { name: Text, source_size: Size, contents: Frozen<Overlay> }
 
 // The large parts are frozen, so a Board is cheap to copy.
 pub type Board {
-  base: Frozen<Tree>,
+  pub readonly base: Frozen<Tree>,
   pub readonly overlays: List<Loaded> = [],  // in the order they were loaded
   pub readonly live: Frozen<Tree>,
 }
@@ -78,6 +78,8 @@ pub UnloadRefusal is Shown {
 }
 
 pub fn Board.new(take tree: Tree) -> Board {
+  claim identical(result.base.value, tree) and result.overlays.is_empty()
+
   base = Frozen.of(tree)
   Board { base, live: base }
 }

@@ -47,9 +47,10 @@ pub fn report_stop(summary: Str, report: tasks.StopReport) -> Text {
   protocol.trouble(stopped)
 }
 
-// A load or an unload that's answered with `ok` has been made. Nothing else changes the board.
+// A load or an unload that's answered with `ok` has been made, on the same base. Nothing else
+// changes the board.
 spec fn is_truthful(reply: Str, request: Request, earlier: Board, now: Board) -> Bool {
-  match request {
+  identical(now.base, earlier.base) and match request {
     :load(added) if reply.starts_with("ok") => identical(now.overlays, earlier.overlays + [added])
     :unload(name) if reply.starts_with("ok") => any at, each in earlier.overlays {
       each.name == name and identical(now.overlays, earlier.overlays.without(at))
@@ -61,7 +62,7 @@ spec fn is_truthful(reply: Str, request: Request, earlier: Board, now: Board) ->
 // The reply to a load or an unload is the one that the board's rules call for.
 spec fn is_right(reply: Str, request: Request, earlier: Board) -> Bool {
   match request {
-    :load(added) => reply.starts_with("ok") == earlier.accepts(added)
+    :load(added) => reply.starts_with(if earlier.accepts(added) { "ok" } else { "refused" })
     :unload(name) => match earlier.position_of(name) {
       none => reply.starts_with("refused")
       some(at) => if earlier.blockers(at).is_empty() {
@@ -96,7 +97,11 @@ fn load(edit current: Board, added: Loaded) -> Text {
   protocol.ok("")
 }
 
-pub fn refuse_load(name: Str, reason: Str) -> Text { refuse("load refused", name, reason) }
+pub fn refuse_load(name: Str, reason: Str) -> Text {
+  claim result.starts_with("refused")
+
+  refuse("load refused", name, reason)
+}
 
 // Logs the refusal, and returns the reply for it. `logging.warn` would cut a long reason short.
 fn refuse(event: LogLine, name: Str, reason: Str) -> Text {
