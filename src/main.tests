@@ -7,6 +7,7 @@ import ./helpers { flat }
 import ./model { Model, Step }
 
 const board_source: [u8] = embed "../examples/board.dts"
+const sensor_source: [u8] = embed "../examples/sensor.dtso"
 
 fn with_server(scenario: fn()) {
   scenarios.run(
@@ -69,6 +70,40 @@ test "a load is logged, is seen by other shells, and outlasts its connection" wi
     expect send("b", "list\n") == "ok\nsensor\nempty\n.\n"
     expect flat(send("b", "dump &i2c0\n"))
       == `ok i2c0: i2c@2000 { status = "okay"; temp: sensor@48 { alert = <&gpio0 0x11>; }; }; .`
+  })
+}
+
+test "the example overlay and one with every part of the language load as written" with scenarios {
+  with_server(() => {
+    expect load("a", "sensor", sensor_source.utf8_lossy()) == ok
+    tuning = """
+      /dts-v1/;
+      /plugin/;
+
+      /* The alert is
+         wired to the bus. */
+      probe: &\{/soc/i2c@2000/sensor@48} \{
+        compatible = "ti,tmp102", "say \\"é\\"";  // two strings
+        limits = <10 010 0xFF &gpio0>, [00ff 1a], &low;
+        wakeup-source;
+        low: trip@0 \{ #cooling-cells = <2>; };
+      };
+      """
+    expect load("a", "tuning", tuning.replace("\n", each("\n", "\r\n"))) == ok
+    expect send("a", "dump &probe\n").lines() == [
+      "ok",
+      "temp: probe: sensor@48 \{",
+      "\treg = <0x48>;",
+      "\talert-gpios = <&gpio0 0x11 0x0>;",
+      "\t" + `compatible = "ti,tmp102", "say \"é\"";`,
+      "\tlimits = <0xa 0x8 0xff &gpio0>, [00 ff 1a], &low;",
+      "\twakeup-source;",
+      "\tlow: trip@0 \{",
+      "\t\t#cooling-cells = <0x2>;",
+      "\t};",
+      "};",
+      ".",
+    ]
   })
 }
 
