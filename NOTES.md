@@ -7,6 +7,17 @@
   unload any overlay.
 - **Does setting a property that an earlier overlay also set count as referencing that overlay?** The
   spec names only labels and nodes, so for now it doesn't. The later value wins while it's loaded.
+- **Is a path in a string, or a numeric phandle, a reference?** Devicetree gives them that meaning in
+  places, as in `aliases { serial0 = "/uart"; };`. For now they're plain values, so the overlay that
+  added /uart can still be unloaded. The alternative is to list the properties that hold references.
+- **Should `why` explain a past refusal?** For now it's about the tree as it is, so it lists nothing
+  once the blockers have gone. The alternative is to keep each overlay's last refusal.
+- **Should a load that's refused over a label name the overlay that added the label?** For now the
+  reply and the log give the label and its node.
+- **May an overlay have a line with just a `.`, as in a comment?** For now that line always ends it,
+  and the lines after it are run as commands. The alternative is to have `load` give the text's size.
+- **Are README.md's limits right, and should each shell have a share?** The spec gives none. For now
+  one shell may fill the board, and each shell that leaves a dump unread holds its memory for a minute.
 
 ## Rules that must always hold
 1. I can't unload an overlay while a later one references its labels or nodes, and otherwise I can.
@@ -21,6 +32,7 @@
 ## Other rules
 - An overlay belongs to the board, and stays loaded when its shell disconnects. One whose closing `.`
   never arrives isn't loaded.
+- A line counts only once its line break has arrived, even if the shell then stops sending.
 - An overlay's name has letters, digits and `._+-`, and doesn't start with a dot. Two loaded overlays
   can't share one.
 - A property has the value from the latest loaded overlay that sets it. A reference in a value that's
@@ -29,8 +41,7 @@
   to exist by that point.
 - Repeating a label on the node that already has it is allowed, and references that label.
 - A refusal names only the overlays that reference this one directly.
-- `why` is about the tree as it is now, and keeps no history of refusals. It spells out five
-  references for each overlay, and counts the rest.
+- `why` spells out five references for each overlay, and counts the rest.
 - A dump lists labels, properties and children in the order they were first added, and prints cells
   in hexadecimal.
 - A request that the server can't finish, as when memory runs out, gets an error and changes nothing.

@@ -16,7 +16,7 @@ Any program that sends lines over TCP is a client. In bash:
 
     board() { ( exec 3<>/dev/tcp/127.0.0.1/9000; { cat; echo quit; } >&3; cat <&3 ) }
 
-    { echo load sensor; cat examples/sensor.dtso; echo .; } | board
+    { echo load sensor; cat examples/sensor.dtso; printf '\n.\n'; } | board
     board <<'END'
     load alarm
     / { alarm { source = <&temp>; }; };
@@ -68,8 +68,8 @@ path that it gives, and each existing node that it opens with `name { };`.
 
 An overlay or the base may have 1 MiB of text. Up to 1,000 overlays, with 4 MiB in all, may be
 loaded. Nodes go 32 deep, and names have up to 128 characters. Each change copies or rebuilds the
-tree, which takes about 0.2 s for 70,000 nodes. At the limits, a tree of 680,000 nodes took up to a
-second for a command, and about 800 MB.
+tree, which takes about 0.2 s for 70,000 nodes. At the limits, a tree of 1,280,000 nodes took up to
+1.5 s for a command, and about 1.4 GB. A dump can be 60 MB, which the server holds until it's read.
 
 ## What's proved and what's tested
 
@@ -89,8 +89,8 @@ Proved:
   reply names just those overlays, once each and oldest first.
 - After any other unload, the remaining overlays still load, and each lands on the same nodes as
   before.
-- A load or an unload that's answered with `ok` has been made. No other request changes anything,
-  whether it was refused, only looked, or was stopped partway.
+- A load or an unload that's answered with `ok` has been made, and the base is still the same. No
+  other request changes anything, whether it was refused, only looked, or was stopped partway.
 - Working out a load or an unload can't panic. It can still run out of memory or stack, and the
   request is then stopped, with an error in place of the answer above.
 
@@ -101,9 +101,10 @@ Only tested:
   out. Whole replies are compared with a plain model's over random sessions (src/model.tests).
 - That requests are taken one at a time, and each reply goes to the shell that asked. Several shells
   that work at once are checked against the same model (src/main.tests).
+- That a shell which sends many commands at once gets each reply when it's ready.
 - The log, timeouts and shutdown.
-- The largest inputs, on the built server (test/largest.py). slow/largest.sh adds the trees with the
-  most nodes, and running out of memory. src/owner.tests stops a request with a panic.
+- The largest inputs and running out of memory, on the built server (test/largest.py).
+  slow/largest.sh adds trees with many more nodes. src/owner.tests stops a request with a panic.
 
 ## The code
 
