@@ -1,23 +1,11 @@
 # Notes
 
 ## Open questions about the spec
-- **Should the tree survive a restart?** The spec calls it the running tree and says nothing of
-  saving it. For now it's in memory only, so a restart goes back to the base tree.
-- **Who may connect?** The spec has no accounts. For now anyone who can reach the port may load and
-  unload any overlay.
-- **Does setting a property that an earlier overlay also set count as referencing that overlay?** The
-  spec names only labels and nodes, so for now it doesn't. The later value wins while it's loaded.
-- **Is a path in a string, or a numeric phandle, a reference?** Devicetree gives them that meaning in
-  places, as in `aliases { serial0 = "/uart"; };`. For now they're plain values, so the overlay that
-  added /uart can still be unloaded. The alternative is to list the properties that hold references.
-- **Should `why` explain a past refusal?** For now it's about the tree as it is, so it lists nothing
-  once the blockers have gone. The alternative is to keep each overlay's last refusal.
-- **Should a load that's refused over a label name the overlay that added the label?** For now the
-  reply and the log give the label and its node.
-- **May an overlay have a line with just a `.`, as in a comment?** For now that line always ends it,
-  and the lines after it are run as commands. The alternative is to have `load` give the text's size.
-- **Are README.md's limits right, and should each shell have a share?** The spec gives none. For now
-  one shell may fill the board, and each shell that leaves a dump unread holds its memory for a minute.
+- **If a later overlay would lose both the label and the node in `cam: camera@10 { };`, which is the
+  first place in its text?** For now it's the label, which is written first. So the reason is
+  `there is no label cam`.
+- **Should `show` escape a control character in a comment?** A string can't hold one, since dumps go to
+  other people's terminals. For now `show` gives comments just as they were sent.
 
 ## Rules that must always hold
 1. I can't unload an overlay while a later one references its labels or nodes, and otherwise I can.
@@ -26,8 +14,13 @@
    would give.
 4. Every reference in the live tree resolves to a label that exists.
 5. No two nodes share a label.
-6. A load or an unload that's refused changes nothing.
-7. However many shells are at work, I never see or build on half of an overlay.
+6. A load, an unload or a replace that's refused changes nothing, not even what `show` gives.
+7. However many shells are at work, I never see or build on half of an overlay, or on the board
+   between a replaced overlay's old text and its new.
+8. After a replace, the tree, and what I may unload, are just what loading all the overlays in their
+   order, with the new text for the old, would give.
+9. My replace is accepted exactly when the new text fits, loads in its place and breaks no later
+   overlay. A refusal over later overlays names exactly the broken ones.
 
 ## Other rules
 - An overlay belongs to the board, and stays loaded when its shell disconnects. One whose closing `.`
@@ -40,8 +33,16 @@
 - A value may refer to a label that's further down in the same overlay, but a fragment's target has
   to exist by that point.
 - Repeating a label on the node that already has it is allowed, and references that label.
-- A refusal names only the overlays that reference this one directly.
-- `why` spells out five references for each overlay, and counts the rest.
+- Setting a property that an earlier overlay set isn't a reference to that overlay.
+- A refused unload names only the overlays that reference this one directly.
+- A refusal over a label gives the label and its node, and not the overlay that added it.
+- `why` speaks of the present, and not of a past refusal. It spells out five references for each
+  overlay, and counts the rest.
+- A replace is refused for the first of these: the text's own size, its encoding or syntax, an unknown
+  name, the board's size, not loading in its place, and breaking later overlays. A name that no
+  overlay could have is just an unknown one.
+- The log has the first line of a refusal. For a replace, that names every broken overlay.
+- Shells have no shares, so one may fill the board.
 - A dump lists labels, properties and children in the order they were first added, and prints cells
   in hexadecimal.
 - A request that the server can't finish, as when memory runs out, gets an error and changes nothing.
