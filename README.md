@@ -45,6 +45,7 @@ The second call prints a reply for each command, and one for `quit`:
 | `load NAME` | Loads the overlay on the lines that follow, up to a line with just a `.` |
 | `unload NAME` | Unloads it, or names the later overlays that reference it |
 | `why NAME` | Lists the references that now stand in the way of unloading it, if any |
+| `show NAME` | Prints its lines as they were sent, each ended by a plain line feed |
 | `list` | Lists the loaded overlays, oldest first |
 | `dump`, `dump /a/path`, `dump &label` | Prints the tree or a subtree as source |
 | `quit` | Closes the connection |
@@ -52,6 +53,9 @@ The second call prints a reply for each command, and one for `quit`:
 A reply starts with `ok`, `refused: REASON` or `error: REASON`, and ends with a line with just a `.`.
 Any other command gets an error and closes the connection, so that the text after a mistyped `load`
 isn't run as commands.
+
+**A line with just a `.` always ends an overlay's text, even inside a comment.** The lines after it
+are run as commands.
 
 ## Overlays
 
@@ -65,6 +69,9 @@ Overlays and the base tree are written in a subset of devicetree source, as in e
 
 An overlay *references* each label that it names and the node which has that label, each node on a
 path that it gives, and each existing node that it opens with `name { };`.
+
+**A path in a string isn't a reference,** and nor is a numeric phandle. So `serial0 = "/uart";` doesn't
+keep the overlay that added /uart from being unloaded. Write `serial0 = &uart;` for that.
 
 An overlay or the base may have 1 MiB of text. Up to 1,000 overlays, with 4 MiB in all, may be
 loaded. Nodes go 32 deep, and names have up to 128 characters. Each change copies or rebuilds the

@@ -9,7 +9,7 @@ import ./tree { Conflict, Tree }
 pub const max_overlays = 1000
 pub const max_total_size = 4 << 20
 
-pub data Loaded { name: Text, source_size: Size, contents: Frozen<Overlay> }
+pub data Loaded { name: Text, source: Frozen<Text>, contents: Frozen<Overlay> }
 
 // The large parts are frozen, so a Board is cheap to copy.
 pub type Board {
@@ -26,7 +26,7 @@ pub type Board {
   claim has_layers(@live.value, @base.value, @overlays)
 
   claim @overlays.size <= max_overlays
-  claim @overlays.sum(each => each.source_size) <= max_total_size
+  claim @overlays.sum(each => each.source.size) <= max_total_size
 
 spec fn history_of(base: [Step], overlays: [Loaded]) -> [Step] {
   last = overlays.last() else return base
@@ -87,7 +87,7 @@ pub fn Board.new(take tree: Tree) -> Board {
 // An overlay is accepted if there's room, its name is free, and each of its steps is allowed.
 pub spec fn Board.accepts(self, added: Loaded) -> Bool {
   @overlays.size < max_overlays
-    and @overlays.sum(each => each.source_size) + added.source_size <= max_total_size
+    and @overlays.sum(each => each.source.size) + added.source.size <= max_total_size
     and not @base.has_layer(added.name)
     and (every each in @overlays { each.name != added.name })
     and is_allowed(@live.history + steps_of(@live.history, added.name, added.contents.value))
@@ -103,7 +103,7 @@ pub fn Board.load(edit self, take added: Loaded) fails LoadRefusal {
   claim succeeds == (old self).accepts(added)
 
   if @overlays.size >= max_overlays { fail LoadRefusal.too_many }
-  if @overlays.sum(each => each.source_size) + added.source_size > max_total_size {
+  if @overlays.sum(each => each.source.size) + added.source.size > max_total_size {
     fail LoadRefusal.too_large
   }
 

@@ -1,7 +1,7 @@
 import ./helpers { flat_dump }
 
 fn Board.load_source(edit self, name: Str, source: Str) {
-  @load(Loaded { name, source_size: source.size, contents: Frozen.of(overlay.parse(source)) })
+  @load(Loaded { name, source: Frozen.of(source), contents: Frozen.of(overlay.parse(source)) })
 }
 
 test "a property has the value from the latest overlay that's still loaded" {

@@ -205,6 +205,15 @@ test "only a loaded overlay can be unloaded or asked about" with scenarios {
   with_server(() => {
     expect send("a", "unload {name}\n") == "refused: no overlay of that name is loaded\n.\n"
     expect send("a", "why {name}\n") == "error: no overlay of that name is loaded\n.\n"
+    expect send("a", "show {name}\n") == "error: no overlay of that name is loaded\n.\n"
+  })
+}
+
+test "show gives an overlay's lines as they were sent, with plain line feeds" with scenarios {
+  lines = each("", "\n", "/* é\n. \n..\n*/\n\n\t{sensor}  // as it was\n\n")
+  with_server(() => {
+    expect send("a", "load sensor\n{lines}.\n".replace("\n", each("\n", "\r\n"))) == ok
+    expect send("b", "show sensor\n") == "ok\n{lines}.\n"
   })
 }
 

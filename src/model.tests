@@ -28,6 +28,7 @@ pub type Step =
   | load(OverlayName, List<Edit>)
   | unload(OverlayName)
   | why(OverlayName)
+  | show(OverlayName)
   | list
   | dump(Start)
 
@@ -222,6 +223,10 @@ pub fn Model.reply(edit self, step: Step) -> Text {
 
       "ok\n{lines}.\n"
     }
+    :show(name) => match @loaded.first_where(each => each.0 == name) {
+      some((_, edits)) => "ok\n{source_of(edits)}\n.\n"
+      none => "error: no overlay of that name is loaded\n.\n"
+    }
     :list => "ok\n{names.map(name => "{name}\n").join("")}.\n"
     :dump(start) => match live.visit_start("dump", start) {
       some(path) => "ok\n{live.text(path, "")}.\n"
@@ -236,6 +241,7 @@ pub fn Step.command(self) -> Text {
     :load(name, edits) => "load {name}\n{source_of(edits)}\n.\n"
     :unload(name) => "unload {name}\n"
     :why(name) => "why {name}\n"
+    :show(name) => "show {name}\n"
     :list => "list\n"
     :dump(start) => "dump {start.text()}\n"
   }
@@ -244,12 +250,13 @@ pub fn Step.command(self) -> Text {
 fn Step.request(self) -> Request {
   match self {
     :load(name, edits) => {
-      source = source_of(edits)
+      source = source_of(edits) + "\n"
       contents = Frozen.of(overlay.parse(source))
-      :load(Loaded { name: name.name, source_size: source.size, contents })
+      :load(Loaded { name: name.name, source: Frozen.of(source), contents })
     }
     :unload(name) => :unload(name.name)
     :why(name) => :why(name.name)
+    :show(name) => :show(name.name)
     :list => :list
     :dump(:label(label)) => :dump(:label(label.name))
     :dump(:path(steps)) => :dump(:path(steps.map(step => "{step}")))
@@ -334,10 +341,11 @@ fn random_edits(edit rng: random.Rng) -> List<Edit> {
 
 pub fn random_step(edit rng: random.Rng) -> Step {
   name = pick(edit rng, OverlayName.all)
-  match rng.below(10) {
+  match rng.below(11) {
     0 | 1 => :unload(name)
     2 => :why(name)
     3 => :dump(random_start(edit rng))
+    4 => :show(name)
     else => :load(name, random_edits(edit rng))
   }
 }
@@ -374,6 +382,8 @@ test "the server agrees with the model over long sessions" {
     "unload refused: it's referenced",
     "references label",
     "references node",
+    "show ok",
+    "show error",
     "dump ok",
     "dump error",
   ] {

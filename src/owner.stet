@@ -71,7 +71,7 @@ spec fn is_right(reply: Str, request: Request, earlier: Board) -> Bool {
         reply == "refused: it's referenced by {earlier.blockers(at).join(", ")}\n.\n"
       }
     }
-    :why(_) | :list | :dump(_) => true
+    :why(_) | :show(_) | :list | :dump(_) => true
   }
 }
 
@@ -83,6 +83,7 @@ fn answer(edit current: Board, request: Request) -> Text {
     :load(added) => load(edit current, added)
     :unload(name) => unload(edit current, name)
     :why(name) => explain(current, name)
+    :show(name) => show(current, name)
     :list => protocol.ok(current.overlays.map(each => "{each.name}\n").join(""))
     :dump(target) => dump_subtree(current, target)
   }
@@ -137,6 +138,11 @@ fn explain(current: Board, name: Str) -> Text {
   }
 
   protocol.ok(lines)
+}
+
+fn show(current: Board, name: Str) -> Text {
+  position = current.position_of(name) else return protocol.trouble(UnloadRefusal.not_loaded.text())
+  protocol.ok(current.overlays[position].source.value)
 }
 
 fn dump_subtree(current: Board, target: Target) -> Text {

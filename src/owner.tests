@@ -5,7 +5,7 @@ import ./overlay
 import ./tree { Tree }
 
 fn load_request(name: Str, source: Str) -> Request {
-  :load(Loaded { name, source_size: source.size, contents: Frozen.of(overlay.parse(source)) })
+  :load(Loaded { name, source: Frozen.of(source), contents: Frozen.of(overlay.parse(source)) })
 }
 
 // A change is logged just after it's made, so a panic there stops a request at its worst moment.

@@ -2,13 +2,20 @@
 import ./board { Loaded }
 import ./overlay { Target }
 
-pub type Request = load(Loaded) | unload(name: Text) | why(name: Text) | list | dump(Target)
+pub type Request =
+  | load(Loaded)
+  | unload(name: Text)
+  | why(name: Text)
+  | show(name: Text)
+  | list
+  | dump(Target)
 
 pub fn Request.summary(self) -> Text {
   match self {
     :load(added) => "load {added.name}"
     :unload(name) => "unload {name}"
     :why(name) => "why {name}"
+    :show(name) => "show {name}"
     :list => "list"
     :dump(target) => "dump {target.text()}"
   }

@@ -24,8 +24,7 @@ pub const options: listener.Options = listener.Options {
   limits: tasks.Limits { cpu: :per_slice(10s), memory: 256 << 20 },
 }
 
-const usage =
-  "not a command; use load NAME, unload NAME, why NAME, list, dump [PATH or &LABEL] or quit"
+const usage = "not a command; use load NAME, unload NAME, why NAME, show NAME, list, dump [PATH or &LABEL] or quit"
 
 pub fn handle_connection(edit connection: listener.Connection) {
   loop {
@@ -36,6 +35,7 @@ pub fn handle_connection(edit connection: listener.Connection) {
       ["load", name] => load(edit connection, name)
       ["unload", name] => ask_owner(:unload(name))
       ["why", name] => ask_owner(:why(name))
+      ["show", name] => ask_owner(:show(name))
       ["list"] => ask_owner(:list)
       ["dump"] => ask_owner(:dump(:path([])))
       ["dump", word] => match overlay.parse_target(word) {
@@ -77,7 +77,7 @@ fn load(edit connection: listener.Connection, name: Str) -> Text {
     }
   }
 
-  ask_owner(:load(Loaded { name, source_size: source.size, contents }))
+  ask_owner(:load(Loaded { name, source: Frozen.of(source), contents }))
 }
 
 // Reads up to the line with just a dot. Returns none if the text is too large, but still reads all
