@@ -1,11 +1,11 @@
-// The tree of nodes that describes a board, and how an overlay is applied to it. A tree only grows.
-part tree_terms
+// The tree of nodes that describes a board, and how an overlay is applied to it.
+part tree_reapply, tree_terms
 
 import idmap { Groups, Id, ManyToMany, NamedIdMap }
 import ./history {
   NodePath, Step, Thing, exists, holder_of, is_allowed, maker_of, start_of, uses, value_of,
 }
-import ./overlay { Block, Fragment, Overlay, Property, Target, max_node_depth }
+import ./overlay { Block, Child, Fragment, Overlay, Property, Target, max_node_depth }
 import ./value { Value }
 
 pub type Node {
@@ -100,6 +100,7 @@ pub type Conflict =
   | unresolved(label: Text)
   | label_taken(label: Text, path: Text)
   | too_deep
+  | lost(what: Text)  // It would now add a node or a label that it used to find.
 
 pub Conflict is Shown {
   fn text(self) -> Text {
@@ -109,6 +110,7 @@ pub Conflict is Shown {
       :unresolved(label) => "there is no label {label}"
       :label_taken(label, path) => "the label {label} is already on {path}"
       :too_deep => "nodes may be at most {max_node_depth} deep"
+      :lost(what) => "there is no {what}"
     }
   }
 }

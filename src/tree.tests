@@ -73,3 +73,63 @@ test "a label that one layer put on another's node leads to both" {
   expect tree.described("2", "1") == "label bus"
   expect tree.described("2", "0") == "node /soc"
 }
+
+// Applies `later` over the second text, when it used to be over the first. Returns why it's broken.
+fn breakage(old_text: Str, new_text: Str, later: Str) -> Text? {
+  var tree = tree_of([base, new_text])
+  previous = tree_of([base, old_text, later])
+  applied = overlay.parse(later)
+  tree.reapply("2", applied, previous) catch conflict {
+    expect flat_dump(tree) == flat_dump(tree_of([base, new_text]))
+    return conflict.text()
+  }
+
+  expect flat_dump(tree) == flat_dump(tree_of([base, new_text, later]))
+  none
+}
+
+test "an overlay that's applied again follows a label, and may find what it used to add" {
+  expect breakage(`/ { l: a { n { }; }; };`, `/ { l: b { n { }; }; };`, `&l { n { p; }; };`) is none
+  expect breakage("", `/ { l: a { }; };`, `/ { l: a { p = &l; b { }; }; };`) is none
+}
+
+test "an overlay that no longer loads is broken for the reason that a load would give" {
+  deep = "/\{{"a\{".repeat(31)} l: a\{{"};".repeat(33)}"
+  (new_text, later, reason) = each(
+    ("", `/ { own: n { p; }; }; &l { };`, "there is no node &l"),
+    ("", `/ { p; n { q = &l; }; r = &m; };`, "there is no label m"),
+    ("", `/ { a { }; }; / { p = &l; };`, "there is no label l"),
+    (`/ { l: b { }; };`, `/ { l: a { }; };`, "the label l is already on /b"),
+    (deep[..], `&l { n { }; };`, "nodes may be at most 32 deep"),
+  )
+  expect breakage(`/ { l: m: a { }; };`, new_text, later) == reason
+  expect tree_of([base, new_text, later]) fails _
+}
+
+test "an overlay is broken at the first place where it would add what it used to find" {
+  (new_text, later, reason) = each(
+    (`/ { l: b { }; };`, `&l { own { }; n { }; };`, "there is no node /b/n"),
+    (`/ { a { }; };`, `l: &{/a} { n { }; };`, "there is no label l"),
+    ("", `/ { l: a { }; };`, "there is no label l"),
+    ("", `/ { a { }; l: a { }; };`, "there is no node /a"),
+    // It always added /b/n, but at the second place it used to find /a/n.
+    (`/ { l: b { }; };`, `/ { b { n { }; }; }; &l { n { }; };`, "there is no node /b/n"),
+    // It still opens /a/n at one place, but not at the other.
+    (`/ { a { n { }; }; l: b { }; };`, `&{/a} { n { }; }; &l { n { }; };`, "there is no node /b/n"),
+  )
+  expect breakage(`/ { l: a { n { }; }; };`, new_text, later) == reason
+}
+
+test "a broken overlay leaves its name, nodes and labels free, and references nothing" {
+  broken = `&i2c0 { status = "okay"; own: n { m { }; }; }; / { p = &gone; };`
+  var tree = tree_of([base, ""])
+  expect tree.reapply(
+    "2",
+    overlay.parse(broken),
+    tree_of([base, `gone: / { };`, broken]),
+  ) fails :unresolved("gone")
+
+  tree = tree.with_overlay("2", overlay.parse(`/ { own: n { }; };`))
+  expect flat_dump(tree) == flat_dump(tree_of([base, `/ { own: n { }; };`]))
+  expect tree.described("2", "0") == ""
+}
