@@ -77,6 +77,22 @@ pub UnloadRefusal is Shown {
   }
 }
 
+pub data Broken { name: Text, reason: Conflict }
+pub type ReplaceRefusal = not_loaded | would_not_load(LoadRefusal) | would_break(List<Broken>)
+
+pub ReplaceRefusal is Shown {
+  fn text(self) -> Text {
+    match self {
+      :not_loaded => UnloadRefusal.not_loaded.text()
+      :would_not_load(refusal) => refusal.text()
+      :would_break(broken) => {
+        reasons = broken.map(each => "\n{each.name}: {each.reason.text()}").join("")
+        "it would break {broken.map(each => copy each.name).join(", ")}{reasons}"
+      }
+    }
+  }
+}
+
 pub fn Board.new(take tree: Tree) -> Board {
   claim identical(result.base.value, tree) and result.overlays.is_empty()
 
@@ -142,6 +158,34 @@ pub fn Board.unload(edit self, name: Str) fails UnloadRefusal {
   rebuilt = replay(@base.value, remaining) catch _ { panic("replay is proved not to fail") }
 
   self = Board { base: @base, overlays: remaining, live: Frozen.of(rebuilt) }
+}
+
+// Swaps in new text for the loaded overlay of the same name. As for an unload, the tree is built
+// again from the base.
+pub fn Board.replace(edit self, take changed: Loaded) fails ReplaceRefusal {
+  position = @position_of(changed.name) else fail ReplaceRefusal.not_loaded
+  overlays = @overlays[..position] + [changed] + @overlays[position + 1..]
+  if overlays.sum(each => each.source.size) > max_total_size {
+    fail ReplaceRefusal.would_not_load(:too_large)
+  }
+
+  earlier = replay(@base.value, overlays[..position]) catch _ {
+    panic("replay is proved not to fail")
+  }
+
+  var draft = earlier.with_overlay(changed.name, changed.contents.value) catch e {
+    fail ReplaceRefusal.would_not_load(:conflict(e))
+  }
+
+  var broken = List<Broken>()
+  for later in overlays[position + 1..] {
+    draft.reapply(later.name, later.contents.value, @live.value) catch reason {
+      broken.push(Broken { name: later.name, reason })
+    }
+  }
+
+  if not broken.is_empty() { fail ReplaceRefusal.would_break(broken) }
+  self = Board { base: @base, overlays, live: Frozen.of(draft) }
 }
 
 pub fn Board.position_of(self, name: Str) -> Size? {

@@ -1,7 +1,15 @@
 import ./helpers { flat_dump }
 
-fn Board.load_source(edit self, name: Str, source: Str) {
-  @load(Loaded { name, source: Frozen.of(source), contents: Frozen.of(overlay.parse(source)) })
+fn parsed(name: Str, source: Str) -> Loaded {
+  Loaded { name, source: Frozen.of(source), contents: Frozen.of(overlay.parse(source)) }
+}
+
+fn Board.load_source(edit self, name: Str, source: Str) { @load(parsed(name, source)) }
+
+fn Board.reply_to_replace(edit self, name: Str, source: Str) -> Text {
+  changed = parsed(name, source)
+  @replace(changed) catch refusal { return refusal.text() }
+  "ok"
 }
 
 test "a property has the value from the latest overlay that's still loaded" {
@@ -45,4 +53,49 @@ test "a full board refuses a load until there's room" {
   expect board.load_source("extra", " ") fails :too_many
   board.unload("0")
   board.load_source("extra", " ")
+}
+
+test "a replaced overlay keeps its place, and what only its old text added is gone" {
+  var board = Board.new(Tree.new())
+  for name in ["a", "b", "c"] {
+    board.load_source(name, "/ \{ p = \"{name}\"; {name} \{ }; };")
+  }
+
+  expect board.reply_to_replace("b", `/ { p = "new"; new { }; };`) == "ok"
+  expect board.overlays.map(each => copy each.name) == ["a", "b", "c"]
+  expect flat_dump(board.live.value) == `/ { p = "c"; a { }; new { }; c { }; };`
+  board.unload("c")
+  expect flat_dump(board.live.value) == `/ { p = "new"; a { }; new { }; };`
+}
+
+test "each later overlay is tried without any part of the broken ones before it" {
+  var board = Board.new(Tree.new())
+  board.load_source("first", `/ { gone: a { }; kept: b { }; };`)
+  board.load_source("half", `&kept { own: n { }; }; &gone { };`)
+  board.load_source("fine", `&kept { fine: m { }; };`)
+  board.load_source("opener", `&kept { n { }; };`)
+  board.load_source("citer", `&fine { p = <&own>; };`)
+  board.load_source("also-fine", `&fine { };`)
+  expect board.reply_to_replace("first", `/ { kept: b { }; };`).lines() == [
+    "it would break half, opener, citer",
+    "half: there is no node &gone",
+    "opener: there is no node /b/n",
+    "citer: there is no label own",
+  ]
+}
+
+test "an overlay that no longer loads gives that reason, even if it lost a node further up" {
+  var board = Board.new(Tree.new())
+  board.load_source("first", `/ { l: a { }; };`)
+  board.load_source("later", `/ { a { }; }; / { p = <&l>; };`)
+  expect board.reply_to_replace("first", "") == "it would break later\nlater: there is no label l"
+}
+
+test "a label that the new text takes from a later overlay is referenced by it" {
+  var board = Board.new(Tree.new())
+  board.load_source("first", "")
+  board.load_source("later", `top: / { };`)
+  expect board.reply_to_replace("first", `top: / { };`) == "ok"
+  expect board.unload("first") fails :referenced(["later"])
+  expect board.reply_to_replace("first", "") == "it would break later\nlater: there is no label top"
 }
