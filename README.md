@@ -9,8 +9,8 @@ several shells. An overlay can be unloaded only when no later overlay references
     tmp/main --listen 127.0.0.1:9000 --base examples/board.dts
 
 Without `--base`, the tree starts as an empty root. It's kept in memory, and there's no sign-in, so
-listen only where you trust everyone who can connect. Each load, unload and refusal is logged to
-standard error.
+listen only where you trust everyone who can connect. Each load, replace, unload and refusal is
+logged to standard error.
 
 Any program that sends lines over TCP is a client. In bash:
 
@@ -43,6 +43,7 @@ The second call prints a reply for each command, and one for `quit`:
 | Command | What it does |
 |-|-|
 | `load NAME` | Loads the overlay on the lines that follow, up to a line with just a `.` |
+| `replace NAME` | Takes text as `load` does, and swaps it for that overlay's text in one step |
 | `unload NAME` | Unloads it, or names the later overlays that reference it |
 | `why NAME` | Lists the references that now stand in the way of unloading it, if any |
 | `show NAME` | Prints its lines as they were sent, each ended by a plain line feed |
@@ -77,6 +78,21 @@ An overlay or the base may have 1 MiB of text. Up to 1,000 overlays, with 4 MiB 
 loaded. Nodes go 32 deep, and names have up to 128 characters. Each change copies or rebuilds the
 tree, which takes about 0.2 s for 70,000 nodes. At the limits, a tree of 1,280,000 nodes took up to
 1.5 s for a command, and about 1.4 GB. A dump can be 60 MB, which the server holds until it's read.
+
+## Replacing an overlay
+
+A replaced overlay keeps its place, so its new text sees only the base and earlier overlays, and later
+overlays' values still win. A label may move to another node, and later overlays follow it. References
+are worked out afresh, and the limits count the new text instead of the old.
+
+A replace is refused if it would break a later overlay. Those are tried in order, each without the
+broken ones before it. One is broken if it could no longer load, or if at some `name { };` or `label:`
+it would now add a node or a label where it used to find another's. The reply names them all:
+
+    refused: it would break isp, tune
+    isp: there is no node /soc/i2c@2000/camera@1a/port
+    tune: there is no node &link
+    .
 
 ## What's proved and what's tested
 

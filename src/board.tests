@@ -99,3 +99,14 @@ test "a label that the new text takes from a later overlay is referenced by it" 
   expect board.unload("first") fails :referenced(["later"])
   expect board.reply_to_replace("first", "") == "it would break later\nlater: there is no label top"
 }
+
+test "a full board allows a replace, and counts the new text in place of the old" {
+  var board = Board.new(Tree.new())
+  for number in 1..max_overlays { board.load_source("{number}", " ") }
+  rest = max_total_size - (max_overlays - 1)
+  board.load_source("large", " ".repeat(rest))
+  expect board.reply_to_replace("1", "\n") == "ok"
+  expect board.replace(parsed("1", "\n\n")) fails :would_not_load(:too_large)
+  expect board.reply_to_replace("large", " ".repeat(rest - 1)) == "ok"
+  expect board.reply_to_replace("1", "\n\n") == "ok"
+}

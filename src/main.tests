@@ -27,6 +27,10 @@ fn load(connection: Str, name: Str, source: Str) -> Text {
   send(connection, "load {name}\n{source}\n.\n")
 }
 
+fn replace_with(connection: Str, name: Str, source: Str) -> Text {
+  send(connection, "replace {name}\n{source}\n.\n")
+}
+
 const ok = "ok\n.\n"
 const sensor = `&i2c0 { status = "okay"; temp: sensor@48 { alert = <&gpio0 17>; }; };`
 
@@ -127,8 +131,9 @@ test "a refused load says why, is logged, and changes nothing" with scenarios {
 }
 
 test "an overlay that isn't UTF-8 is refused" with scenarios {
+  command = each("load", "replace")
   with_server(() => {
-    reply = write_bytes("a", concat(["load a\n//", [0xff], "\n.\n"]), 1s)
+    reply = write_bytes("a", concat(["{command} a\n//", [0xff], "\n.\n"]), 1s)
     expect reply.bytes() == "refused: the overlay isn't UTF-8\n.\n"
   })
 }
@@ -187,7 +192,7 @@ test "an unload is refused until the later overlays that reference it are gone" 
   })
 }
 
-test "the log names every overlay that's in the way of an unload" with scenarios {
+test "the log names every overlay that's in the way of an unload or a replace" with scenarios {
   with_server(() => {
     expect load("a", "sensor", sensor) == ok
     users: List<Text> = List.filled_by(60, number => "temperature-alarm-{number}")
@@ -197,6 +202,10 @@ test "the log names every overlay that's in the way of an unload" with scenarios
     reason = "it's referenced by {users.join(", ")}"
     expect send("a", "unload sensor\n") == "refused: {reason}\n.\n"
     expect since.was_logged("unload refused overlay=\"sensor\" reason=\"{reason}\"")
+
+    headline = "it would break {users.join(", ")}"
+    expect replace_with("a", "sensor", "").starts_with("refused: {headline}\n")
+    expect since.was_logged("replace refused overlay=\"sensor\" reason=\"{headline}\"")
   })
 }
 
@@ -239,6 +248,161 @@ test "when an unload races a load that references it, just one of them succeeds"
     }
 
     expect replies[2].contains("temp:") or not replies[2].contains("&temp")
+  })
+}
+
+// Starts a server with three overlays, each of which builds on the one before.
+fn with_camera(scenario: fn()) {
+  with_server(() => {
+    expect load("a", "cam", `&i2c0 { cam: camera@10 { reg = <0x10>; port { }; }; };`) == ok
+    expect load("a", "isp", `&cam { port { link: endpoint { }; }; };`) == ok
+    expect load("a", "tune", `&link { lanes = <2>; };`) == ok
+    scenario()
+  })
+}
+
+const camera_list = "ok\ncam\nisp\ntune\n.\n"
+const moved_camera = `&i2c0 { cam: camera@1a { reg = <0x1a>; port { }; }; };`
+
+test "a replace keeps its place and is logged, and later overlays follow its label" with scenarios {
+  with_camera(() => {
+    since = checkpoint()
+    expect replace_with("a", "cam", moved_camera) == ok
+    expect since.was_logged(`replaced overlay="cam"`)
+    expect send("a", "list\n") == camera_list
+    expect send("a", "show cam\n") == "ok\n{moved_camera}\n.\n"
+    expect send("a", "dump /soc/i2c@2000/camera@10\n")
+      == "error: there is no node /soc/i2c@2000/camera@10\n.\n"
+    expect send("a", "unload cam\n") == "refused: it's referenced by isp\n.\n"
+    expect send("a", "dump &cam\n").lines() == [
+      "ok",
+      "cam: camera@1a \{",
+      "\treg = <0x1a>;",
+      "\tport \{",
+      "\t\tlink: endpoint \{",
+      "\t\t\tlanes = <0x2>;",
+      "\t\t};",
+      "\t};",
+      "};",
+      ".",
+    ]
+  })
+}
+
+test "a replace that would break later overlays names them, and changes nothing" with scenarios {
+  with_camera(() => {
+    before = send("a", "dump\nlist\nshow cam\n")
+    since = checkpoint()
+    expect replace_with("a", "cam", `&i2c0 { cam: camera@1a { }; };`).lines() == [
+      "refused: it would break isp, tune",
+      "isp: there is no node /soc/i2c@2000/camera@1a/port",
+      "tune: there is no node &link",
+      ".",
+    ]
+    expect since.was_logged(`replace refused overlay="cam" reason="it would break isp, tune"`)
+    expect send("a", "dump\nlist\nshow cam\n") == before
+  })
+}
+
+test "a replace can break an overlay that gives a path, or whose label it takes" with scenarios {
+  with_camera(() => {
+    expect load("a", "probe", `&{/soc/i2c@2000/camera@10} { status = "okay"; };`) == ok
+    expect load("a", "led", `/ { act: led { }; };`) == ok
+    source = `&i2c0 { cam: camera@1a { port { }; }; act: flash@30 { }; };`
+    expect replace_with("a", "cam", source).lines() == [
+      "refused: it would break probe, led",
+      "probe: there is no node /soc/i2c@2000/camera@10",
+      "led: the label act is already on /soc/i2c@2000/flash@30",
+      ".",
+    ]
+  })
+}
+
+test "a replace whose own text or name is wrong says why, and is logged" with scenarios {
+  (name, source, reason) = each(
+    ("cam", `&i2c0 { cam: camera@10 { remote = <&link>; port { }; }; };`, "there is no label link"),
+    ("cam", `&link { };`, "there is no node &link"),
+    ("nope", `/ { };`, "no overlay of that name is loaded"),
+    (base_layer, `/ { };`, "no overlay of that name is loaded"),
+    ("nope", "/ \{\n= };", "line 2, column 1: expected a property, a node or }"),
+  )
+  with_camera(() => {
+    before = send("a", "dump\nshow cam\n")
+    since = checkpoint()
+    expect replace_with("a", name, source) == "refused: {reason}\n.\n"
+    expect since.was_logged("replace refused overlay=\"{name}\" reason=\"{reason}\"")
+    expect send("a", "list\ndump\nshow cam\n") == camera_list + before
+    expect send("a", "show nope\n") == "error: no overlay of that name is loaded\n.\n"
+  })
+}
+
+test "after a replace, later values still win and references are worked out afresh" with scenarios {
+  with_camera(() => {
+    expect load("a", "slow", `&i2c0 { clock-frequency = <100000>; };`) == ok
+    expect load("a", "fast", `&i2c0 { clock-frequency = <400000>; eeprom@50 { }; };`) == ok
+    expect send("a", "why slow\n") == ok
+    expect replace_with("a", "slow", `&i2c0 { clock-frequency = <50000>; eeprom@50 { }; };`) == ok
+    expect send("a", "dump &i2c0\n").contains("clock-frequency = <0x61a80>;")
+    expect send("a", "unload slow\n") == "refused: it's referenced by fast\n.\n"
+
+    expect send("a", "unload fast\n") == ok
+    bus = send("a", "dump &i2c0\n")
+    expect bus.contains("clock-frequency = <0xc350>;") and bus.contains("eeprom@50")
+  })
+}
+
+test "a repeated label has to stay, but an overlay may be replaced by no lines" with scenarios {
+  with_camera(() => {
+    expect load("a", "again", `&i2c0 { cam: camera@10 { }; };`) == ok
+    expect send("a", "unload tune\nunload isp\n") == ok + ok
+    expect replace_with("a", "cam", `&i2c0 { camera@10 { }; };`)
+      == "refused: it would break again\nagain: there is no label cam\n.\n"
+
+    expect send("a", "unload again\nreplace cam\n.\n") == ok + ok
+    expect send("a", "list\nshow cam\n") == "ok\ncam\n.\n" + ok
+    emptied = send("a", "dump\n")
+    expect send("a", "unload cam\ndump\n") == ok + emptied
+  })
+}
+
+test "one shell can send back the text that another shell's replace left" with scenarios {
+  lines = "// four lanes\n\n&link \{ lanes = <4>; };\n"
+  with_camera(() => {
+    expect send("b", "replace tune\n{lines}.\n".replace("\n", "\r\n")) == ok
+    expect send("a", "show tune\n") == "ok\n{lines}.\n"
+    before = send("a", "dump\n")
+    expect send("a", "replace tune\n{lines}.\n") == ok
+    expect send("a", "dump\n") == before and before.contains("lanes = <0x4>;")
+  })
+}
+
+test "an unfinished replace leaves the old text in place" with scenarios {
+  with_camera(() => {
+    before = send("b", "dump\nshow cam\n")
+    expect send("a", "replace cam\n{moved_camera}\n") == ""
+    expect send("b", "dump\nshow cam\n") == before
+    close("a")
+    expect send("b", "dump\nshow cam\n") == before
+  })
+}
+
+test "shells that race a replace meet the old text or the new, and nothing between" with scenarios {
+  with_camera(() => {
+    before = send("a", "dump\n")
+    requests = [
+      "replace cam\n{moved_camera}\n.\n",
+      "load probe\n&\{/soc/i2c@2000/camera@10} \{ };\n.\n",
+      "dump\n",
+    ]
+    replies = simulate(only: [], () => tasks.map_index(3, i => send("shell-{i}", requests[i])))
+    missing = "there is no node /soc/i2c@2000/camera@10\n.\n"
+    if replies[0] == ok {
+      expect replies[1] == "refused: {missing}"
+    } else {
+      expect replies[0] == "refused: it would break probe\nprobe: {missing}" and replies[1] == ok
+    }
+
+    expect replies[2] == before or replies[2] == send("a", "dump\n")
   })
 }
 
@@ -290,6 +454,7 @@ test "quit closes the connection, and so does a line that isn't a command" with 
     complaint = write_bytes("b", "lod x\ndump\n", 1s)
     expect complaint.bytes().starts_with("error: not a command") and complaint.is_closed()
     expect complaint.bytes().utf8_lossy().lines().size == 2
+    expect complaint.bytes().contains("replace NAME") and complaint.bytes().contains("show NAME")
 
     expect send("c", "x".repeat(9000)) == "error: the line is too long\n.\n"
   })

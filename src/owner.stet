@@ -6,7 +6,7 @@ import server/mailbox
 import ./board { Board, Loaded, UnloadRefusal }
 import ./dump
 import ./overlay { Target }
-import ./protocol { Request }
+import ./protocol { Request, TextCommand }
 
 // How many of one overlay's references `why` spells out.
 const max_listed_references = 5
@@ -47,11 +47,15 @@ pub fn report_stop(summary: Str, report: tasks.StopReport) -> Text {
   protocol.trouble(stopped)
 }
 
-// A load or an unload that's answered with `ok` has been made, on the same base. Nothing else
-// changes the board.
+// A load, a replace or an unload that's answered with `ok` has been made, on the same base. Nothing
+// else changes the board.
 spec fn is_truthful(reply: Str, request: Request, earlier: Board, now: Board) -> Bool {
   identical(now.base, earlier.base) and match request {
     :load(added) if reply.starts_with("ok") => identical(now.overlays, earlier.overlays + [added])
+    :replace(changed) if reply.starts_with("ok") => any at, each in earlier.overlays {
+      each.name == changed.name
+        and identical(now.overlays, earlier.overlays[..at] + [changed] + earlier.overlays[at + 1..])
+    }
     :unload(name) if reply.starts_with("ok") => any at, each in earlier.overlays {
       each.name == name and identical(now.overlays, earlier.overlays.without(at))
     }
@@ -71,7 +75,7 @@ spec fn is_right(reply: Str, request: Request, earlier: Board) -> Bool {
         reply == "refused: it's referenced by {earlier.blockers(at).join(", ")}\n.\n"
       }
     }
-    :why(_) | :show(_) | :list | :dump(_) => true
+    :replace(_) | :why(_) | :show(_) | :list | :dump(_) => true
   }
 }
 
@@ -81,6 +85,7 @@ fn answer(edit current: Board, request: Request) -> Text {
 
   match request {
     :load(added) => load(edit current, added)
+    :replace(changed) => replace_text(edit current, changed)
     :unload(name) => unload(edit current, name)
     :why(name) => explain(current, name)
     :show(name) => show(current, name)
@@ -93,23 +98,39 @@ fn load(edit current: Board, added: Loaded) -> Text {
   claim is_truthful(result, :load(added), old current, current)
   claim is_right(result, :load(added), old current)
 
-  current.load(added) catch refusal { return refuse_load(added.name, refusal.text()) }
+  current.load(added) catch refusal { return refuse_text(:load, added.name, refusal.text()) }
   logging.info("loaded", [("overlay", "{added.name}")])
   protocol.ok("")
 }
 
-pub fn refuse_load(name: Str, reason: Str) -> Text {
-  claim result.starts_with("refused")
+fn replace_text(edit current: Board, changed: Loaded) -> Text {
+  claim is_truthful(result, :replace(changed), old current, current)
 
-  refuse("load refused", name, reason)
+  current.replace(changed) catch refusal {
+    return refuse_text(:replace, changed.name, refusal.text())
+  }
+
+  logging.info("replaced", [("overlay", "{changed.name}")])
+  protocol.ok("")
+}
+
+pub fn refuse_text(command: TextCommand, name: Str, reason: Str) -> Text {
+  claim result == protocol.refused(reason)
+
+  match command {
+    :load => refuse("load refused", name, reason)
+    :replace => refuse("replace refused", name, reason)
+  }
 }
 
 // Logs the refusal, and returns the reply for it. `logging.warn` would cut a long reason short.
 fn refuse(event: LogLine, name: Str, reason: Str) -> Text {
   claim result == protocol.refused(reason)
 
-  fields = [LogField.text("overlay", name), LogField.text("reason", reason)]
-  Log.record(LogRecord(event, :warn, fields, max_text_bytes: max(name.size, reason.size)))
+  // The first line names every overlay that's involved, and the rest can run to megabytes.
+  (headline, _) = reason.cut('\n')
+  fields = [LogField.text("overlay", name), LogField.text("reason", headline)]
+  Log.record(LogRecord(event, :warn, fields, max_text_bytes: max(name.size, headline.size)))
   protocol.refused(reason)
 }
 

@@ -4,8 +4,8 @@ import ./helpers { flat_dump }
 import ./overlay
 import ./tree { Tree }
 
-fn load_request(name: Str, source: Str) -> Request {
-  :load(Loaded { name, source: Frozen.of(source), contents: Frozen.of(overlay.parse(source)) })
+fn parsed(name: Str, source: Str) -> Loaded {
+  Loaded { name, source: Frozen.of(source), contents: Frozen.of(overlay.parse(source)) }
 }
 
 // A change is logged just after it's made, so a panic there stops a request at its worst moment.
@@ -20,10 +20,11 @@ BrokenLog is Log {
 
 test "a request that's stopped after it has changed its draft leaves the board as it was" {
   var current = Board.new(Tree.new())
-  expect handle(edit current, load_request("a", `/ { red { }; };`)) == "ok\n.\n"
+  expect handle(edit current, :load(parsed("a", `/ { red { }; };`))) == "ok\n.\n"
 
   (request, tree_after) = each(
-    (load_request("b", `/ { green { }; };`), `/ { red { }; green { }; };`),
+    (Request.load(parsed("b", `/ { green { }; };`)), `/ { red { }; green { }; };`),
+    (Request.replace(parsed("a", `/ { green { }; };`)), `/ { green { }; };`),
     (Request.unload("a"), `/ { };`),
   )
   sim.allow_panics(1)
@@ -33,6 +34,7 @@ test "a request that's stopped after it has changed its draft leaves the board a
   }
 
   expect handle(edit current, :list) == "ok\na\n.\n"
+  expect handle(edit current, :show("a")) == protocol.ok(`/ { red { }; };`)
   expect flat_dump(current.live.value) == `/ { red { }; };`
 
   expect handle(edit current, request) == "ok\n.\n"

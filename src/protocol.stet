@@ -4,15 +4,20 @@ import ./overlay { Target }
 
 pub type Request =
   | load(Loaded)
+  | replace(Loaded)
   | unload(name: Text)
   | why(name: Text)
   | show(name: Text)
   | list
   | dump(Target)
 
+// The commands that are followed by an overlay's text.
+pub type TextCommand = load | replace
+
 pub fn Request.summary(self) -> Text {
   match self {
     :load(added) => "load {added.name}"
+    :replace(changed) => "replace {changed.name}"
     :unload(name) => "unload {name}"
     :why(name) => "why {name}"
     :show(name) => "show {name}"

@@ -7,8 +7,8 @@ import server/mailbox
 import ./board { Loaded }
 import ./names
 import ./overlay { max_source_size }
-import ./owner { Requests }
-import ./protocol { Request }
+import ./owner { Requests, refuse_text }
+import ./protocol { Request, TextCommand }
 
 const max_command_size = 8192
 
@@ -24,7 +24,8 @@ pub const options: listener.Options = listener.Options {
   limits: tasks.Limits { cpu: :per_slice(10s), memory: 256 << 20 },
 }
 
-const usage = "not a command; use load NAME, unload NAME, why NAME, show NAME, list, dump [PATH or &LABEL] or quit"
+const usage = "not a command; use load NAME, replace NAME, unload NAME, why NAME, show NAME, list, "
+  + "dump [PATH or &LABEL] or quit"
 
 pub fn handle_connection(edit connection: listener.Connection) {
   loop {
@@ -32,7 +33,8 @@ pub fn handle_connection(edit connection: listener.Connection) {
     line = connection.read_line(max_command_size).utf8_lossy()
     reply = match line.words().list() {
       [] => continue
-      ["load", name] => load(edit connection, name)
+      ["load", name] => submit_text(edit connection, :load, name)
+      ["replace", name] => submit_text(edit connection, :replace, name)
       ["unload", name] => ask_owner(:unload(name))
       ["why", name] => ask_owner(:why(name))
       ["show", name] => ask_owner(:show(name))
@@ -59,25 +61,33 @@ fn send_reply(edit connection: listener.Connection, reply: Str) {
 }
 
 // The overlay is read and parsed here, so that a slow client doesn't hold up the owner.
-fn load(edit connection: listener.Connection, name: Str) -> Text {
+fn submit_text(edit connection: listener.Connection, command: TextCommand, name: Str) -> Text {
   bytes = read_source(edit connection)
-    else return owner.refuse_load(name, "an overlay may have at most {max_source_size} bytes")
-  if not names.is_overlay_name(name) {
-    return owner.refuse_load(name, "that isn't a valid name for an overlay")
+    else return refuse_text(command, name, "an overlay may have at most {max_source_size} bytes")
+  if command == :load and not names.is_overlay_name(name) {
+    return refuse_text(command, name, "that isn't a valid name for an overlay")
   }
 
-  source = bytes.utf8() else return owner.refuse_load(name, "the overlay isn't UTF-8")
+  source = bytes.utf8() else return refuse_text(command, name, "the overlay isn't UTF-8")
 
   // A parsed overlay can take dozens of times the memory of its text.
-  contents = tasks.isolated(() => Frozen.of(overlay.parse(source))) catch e {
+  parsed = tasks.isolated(() => {
+    Loaded { name, source: Frozen.of(source), contents: Frozen.of(overlay.parse(source)) }
+  }) catch e {
     return match e {
-      scan.ParseError(mistake) =>
-        owner.refuse_load(name, "line {mistake.line}, column {mistake.column}: {mistake.message}")
-      tasks.StopReport(report) => owner.report_stop("load {name}", report)
+      scan.ParseError(mistake) => refuse_text(
+        command,
+        name,
+        "line {mistake.line}, column {mistake.column}: {mistake.message}",
+      )
+      tasks.StopReport(report) => owner.report_stop("{command.name} {name}", report)
     }
   }
 
-  ask_owner(:load(Loaded { name, source: Frozen.of(source), contents }))
+  ask_owner(match command {
+    :load => :load(parsed)
+    :replace => :replace(parsed)
+  })
 }
 
 // Reads up to the line with just a dot. Returns none if the text is too large, but still reads all
