@@ -26,6 +26,7 @@ pub data Edit { start: Start, body: Body }
 
 pub type Step =
   | load(OverlayName, List<Edit>)
+  | replace(OverlayName, List<Edit>)
   | unload(OverlayName)
   | why(OverlayName)
   | show(OverlayName)
@@ -71,12 +72,23 @@ pub fn source_of(edits: [Edit]) -> Text {
 
 pub type Refusal { reason: Text }
 
+// One `name { };` or `label:` in an overlay's text.
+data Place { user: Text, what: Text, found_anothers: Bool }
+
 // Nodes are known by their paths, and the root's is empty.
 data ModelTree {
   node_makers: Map<Text, Text> = Map(),
   labels: Map<LabelName, (Text, Text)> = Map(),  // each one's path and maker
   properties: Map<(Text, PropertyName), Text> = Map(),
   references: Set<(Text, Text, Text)> = Set(),  // the user, the maker and what's referenced
+  places: List<Place> = [],
+}
+
+fn ModelTree.note_labels(edit self, user: Str, body: Body) {
+  for label in body.labels {
+    found_anothers = @labels.get(label) is some((_, maker)) and maker != user
+    @places.push(Place { user, what: "label {label}", found_anothers })
+  }
 }
 
 fn ModelTree.visit(edit self, user: Str, path: Str) -> Text? {
@@ -119,6 +131,9 @@ fn ModelTree.open(edit self, user: Str, path: Str, body: Body) -> List<(Text, Se
   for (name, inner) in body.children {
     child = "{path}/{name}"
     if child.count("/") > 32 { fail Refusal { reason: "nodes may be at most 32 deep" } }
+    @note_labels(user, inner)  // They're written before the name.
+    found_anothers = @node_makers.get(child) is some(maker) and maker != user
+    @places.push(Place { user, what: "node {child}", found_anothers })
     if @visit(user, child) is none { @node_makers[child] = user }
     settings.append(@open(user, child, inner))
   }
@@ -131,6 +146,7 @@ fn ModelTree.apply(edit self, user: Str, edits: [Edit]) {
   for each in edits {
     path = @visit_start(user, each.start)
       else fail Refusal { reason: "there is no node {each.start.text()}" }
+    @note_labels(user, each.body)
     settings.append(@open(user, path, each.body))
   }
 
@@ -189,6 +205,44 @@ fn Model.tree(self) -> ModelTree {
   built
 }
 
+// Loads a later overlay onto a copy of the tree, and fails if it's broken.
+fn ModelTree.with_unbroken(self, user: Str, edits: [Edit], live: ModelTree) -> ModelTree {
+  var tried = copy self
+  tried.apply(user, edits)
+  before = live.places.filter(place => place.user == user)
+  for at, now in tried.places.filter(place => place.user == user) {
+    if before[at].found_anothers and not now.found_anothers {
+      fail Refusal { reason: "there is no {now.what}" }
+    }
+  }
+
+  tried
+}
+
+fn Model.replace(edit self, name: OverlayName, edits: [Edit]) -> Text {
+  at = @loaded.find_where(each => each.0 == name)
+    else return "refused: no overlay of that name is loaded\n.\n"
+  live = @tree()
+  var built = Model { base: @base, loaded: copy @loaded[..at] }.tree()
+  built.apply(name.name, edits) catch refusal { return "refused: {refusal.reason}\n.\n" }
+
+  var broken = List<Text>(), reasons = ""
+  for (later, text) in @loaded[at + 1..] {
+    built = built.with_unbroken(later.name, text, live) catch refusal {
+      broken.push(later.name)
+      reasons.add("{later}: {refusal.reason}\n")
+      continue
+    }
+  }
+
+  if not broken.is_empty() {
+    return "refused: it would break {broken.join(", ")}\n{reasons}.\n"
+  }
+
+  @loaded[at] = (name, edits)
+  "ok\n.\n"
+}
+
 pub fn Model.reply(edit self, step: Step) -> Text {
   var live = @tree()
   names: List<Text> = @loaded.map(each => "{each.0}")
@@ -202,6 +256,7 @@ pub fn Model.reply(edit self, step: Step) -> Text {
       @loaded.push((name, edits))
       "ok\n.\n"
     }
+    :replace(name, edits) => @replace(name, edits)
     :unload(name) => {
       if not names.has(name.name) { return "refused: no overlay of that name is loaded\n.\n" }
       blockers = names.filter(user => not live.referenced(user, name.name).is_empty())
@@ -239,6 +294,7 @@ pub fn Model.reply(edit self, step: Step) -> Text {
 pub fn Step.command(self) -> Text {
   match self {
     :load(name, edits) => "load {name}\n{source_of(edits)}\n.\n"
+    :replace(name, edits) => "replace {name}\n{source_of(edits)}\n.\n"
     :unload(name) => "unload {name}\n"
     :why(name) => "why {name}\n"
     :show(name) => "show {name}\n"
@@ -247,13 +303,16 @@ pub fn Step.command(self) -> Text {
   }
 }
 
+fn parsed(name: OverlayName, edits: [Edit]) -> Loaded {
+  source = source_of(edits) + "\n"
+  contents = Frozen.of(overlay.parse(source))
+  Loaded { name: name.name, source: Frozen.of(source), contents }
+}
+
 fn Step.request(self) -> Request {
   match self {
-    :load(name, edits) => {
-      source = source_of(edits) + "\n"
-      contents = Frozen.of(overlay.parse(source))
-      :load(Loaded { name: name.name, source: Frozen.of(source), contents })
-    }
+    :load(name, edits) => :load(parsed(name, edits))
+    :replace(name, edits) => :replace(parsed(name, edits))
     :unload(name) => :unload(name.name)
     :why(name) => :why(name.name)
     :show(name) => :show(name.name)
@@ -341,11 +400,12 @@ fn random_edits(edit rng: random.Rng) -> List<Edit> {
 
 pub fn random_step(edit rng: random.Rng) -> Step {
   name = pick(edit rng, OverlayName.all)
-  match rng.below(11) {
+  match rng.below(14) {
     0 | 1 => :unload(name)
     2 => :why(name)
     3 => :dump(random_start(edit rng))
     4 => :show(name)
+    5..=7 => :replace(name, random_edits(edit rng))
     else => :load(name, random_edits(edit rng))
   }
 }
@@ -365,7 +425,7 @@ test "the server agrees with the model over long sessions" {
   var rng = random.new(1), outcomes = List<Text>()
   for session in 0..20 {
     base: List<Edit> = if session % 4 == 0 { [] } else { random_base(edit rng) }
-    steps = List.filled_by(500, _ => random_step(edit rng))
+    steps = List.filled_by(700, _ => random_step(edit rng))
     for at, reply in compare(base, steps) {
       outcomes.push("{steps[at].request().summary().cut(' ').0} {reply}")
     }
@@ -378,6 +438,10 @@ test "the server agrees with the model over long sessions" {
     "load refused: there is no node /",
     "load refused: there is no label",
     "load refused: the label",
+    "replace ok",
+    "replace refused: no overlay",
+    "replace refused: there is no",
+    "replace refused: it would break",
     "unload ok",
     "unload refused: it's referenced",
     "references label",
@@ -391,6 +455,52 @@ test "the server agrees with the model over long sessions" {
   }
 
   expect outcomes.count(each => each.starts_with("unload") and each.contains(",")) >= 50
+}
+
+// Gives the nodes other names, so that labels move and paths go missing.
+fn Body.renamed(self, from: NodeName, to: NodeName) -> Body {
+  Body {
+    labels: @labels,
+    settings: @settings,
+    children: @children.map(((name, inner)) => {
+      (if name == from { to } else { name }, inner.renamed(from, to))
+    }),
+  }
+}
+
+// Text that's new throughout seldom keeps a label, so these replaces make small changes instead.
+test "the server agrees with the model when loaded overlays are edited" {
+  set_time_limit(120s)
+  var rng = random.new(2), replies = List<Text>()
+  for _ in 0..600 {
+    var model = Model { base: [] }, steps = List<Step>()
+    for name in OverlayName.all {
+      while model.reply(:load(name, random_edits(edit rng))) != "ok\n.\n" {}
+    }
+
+    for (name, edits) in model.loaded { steps.push(:load(name, edits)) }
+    for (name, edits) in model.loaded {
+      from = pick(edit rng, NodeName.all)
+      to = pick(edit rng, NodeName.all)
+      (_, others) = pick(edit rng, model.loaded)
+      for text in [edits, edits[1..], edits + others] {
+        moved = text.map(each => Edit { start: each.start, body: each.body.renamed(from, to) })
+        steps.append([:replace(name, moved), :why(name), :show(name)])
+      }
+    }
+
+    replies.append(compare([], steps))
+  }
+
+  // The lines that follow the first, in a refusal over later overlays.
+  reasons = replies
+    .filter(reply => reply.starts_with("refused: it would break"))
+    .map(reply => reply.cut('\n').1 else "")
+  for reason in ["no node &", "no node /", "no label", "is already on"] {
+    expect reasons.count(lines => lines.contains(reason)) >= 20
+  }
+
+  expect reasons.count(lines => lines.lines().size > 2) >= 50
 }
 
 // A line of nodes, with the label x on the deepest.
