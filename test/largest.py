@@ -10,6 +10,7 @@ import socket
 import string
 import subprocess
 import sys
+import time
 
 MAX_SOURCE = 1 << 20
 PORT = int(os.environ["PORT"])
@@ -54,6 +55,9 @@ class Shell:
     def load(self, name, source):
         return self.ask(f"load {name}\n{source}\n.")
 
+    def replace(self, name, source):
+        return self.ask(f"replace {name}\n{source}\n.")
+
 
 def padded(source):
     """Brings a source to the largest size, counting its last newline."""
@@ -72,6 +76,7 @@ def oversized_overlays(shell):
     assert shell.load("a", " " * MAX_SOURCE) == too_large
     assert shell.load("a", "x" * (3 * MAX_SOURCE) + "\nquit") == too_large
     assert shell.load("a", "quit\n" * MAX_SOURCE) == too_large
+    assert shell.replace("a", " " * MAX_SOURCE) == too_large
     assert shell.ask("list") == ["ok"]
 
 
@@ -86,6 +91,12 @@ def most_nodes(shell):
     assert len(shell.ask("dump")) == 1 + 2 * (1 + 4 * node_count)
     assert shell.ask("unload a") == ["refused: it's referenced by user"]
     assert shell.ask("why a")[-1] == f"user references {node_count - 5} more"
+    assert shell.replace("a", many_nodes("z")) == [
+        "refused: it would break user",
+        "user: there is no node /a",
+    ]
+    assert shell.ask("show a") == ["ok", many_nodes("a")]
+    assert shell.replace("b", many_nodes("z")) == ["ok"]
     for name in ["b", "user", "a", "c"]:
         assert shell.ask(f"unload {name}") == ["ok"]
     assert shell.ask("dump") == untouched
@@ -101,6 +112,63 @@ def most_overlays(shell):
     assert len(shell.ask("why first")) == 1 + 2 * len(users)
     assert shell.ask(f"unload {users[0]}") == ["ok"]
     assert shell.ask("list") == ["ok", "first", *users[1:]]
+
+
+def longest_refusal(shell):
+    """Breaks every other overlay, each at the longest path."""
+    users = [str(number).ljust(128, "x") for number in range(999)]
+    step = "n" * 128
+    above = "/{" + f"{step}{{" * 30 + f"hub: {step}{{"
+    assert shell.load("first", above + f"{step}{{" + "};" * 33) == ["ok"]
+    for name in users:
+        assert shell.load(name, f"&hub {{ {step} {{ }}; }};") == ["ok"]
+    assert shell.replace("first", above + "};" * 32) == [
+        "refused: it would break " + ", ".join(users),
+        *[f"{name}: there is no node " + f"/{step}" * 32 for name in users],
+    ]
+
+
+def replace_on_full_board(shell):
+    """The new text counts instead of the old, with 1,000 overlays and exactly 4 MiB."""
+    sources = {
+        "cam": "&i2c0 { cam: camera@10 { reg = <0x10>; port { }; }; };",
+        "isp": "&cam { port { link: endpoint { }; }; };",
+        "tune": "&link { lanes = <2>; };",
+    }
+    room = 4 * MAX_SOURCE - sum(len(source) + 1 for source in sources.values())
+    sources.update({f"o{number}": " " * ((room + number) // 997 - 1) for number in range(997)})
+    for name, source in sources.items():
+        assert shell.load(name, source) == ["ok"]
+    assert shell.replace("tune", "&link { lanes = <4>; };") == ["ok"]
+    assert shell.replace("tune", "&link { lanes = <16>; };") == [
+        "refused: the loaded overlays may have at most 4194304 bytes in all"
+    ]
+
+
+def replace_speed(shell):
+    """On a full board, a replace takes a few times as long as an unload, whatever it breaks."""
+    first = "/ { hub: hub { port { }; }; late: late { }; };"
+    leaves = "".join(f"{name}{{}};" for name in SHORT_NAMES[:680])
+    sources = [f"&hub {{ own{number} {{ {leaves} p = &late; }}; port {{ }}; }};" for number in range(999)]
+    assert shell.load("first", first) == ["ok"]
+    for number, source in enumerate(sources):
+        assert shell.load(f"o{number}", source) == ["ok"]
+
+    def seconds(request, line_count):
+        start = time.monotonic()
+        assert len(shell.ask(request)) == line_count
+        return time.monotonic() - start
+
+    unload = seconds("unload o998", 1)
+    assert shell.load("o998", sources[-1]) == ["ok"]
+    for source, line_count in [
+        (first.replace("hub {", "moved {"), 1),
+        (first.replace("port { };", ""), 1000),
+        (first.replace("late:", ""), 1000),
+    ]:
+        replace = seconds(f"replace first\n{source}\n.", line_count)
+        print(f"a replace took {replace:.2f} s, and an unload {unload:.2f} s")
+        assert replace < 5 * unload
 
 
 def longest_values(shell):
@@ -145,6 +213,8 @@ def short_of_memory(shell):
             if is_done(f"load {name}\n{source}\n."):
                 loaded.append(name)
                 is_done(f"why {name}")
+                is_done(f"replace {name}\n{source}\n.")
+                is_done(f"show {name}")
             is_done("dump")
             assert shell.ask("list") == ["ok", *loaded]
 
@@ -182,6 +252,10 @@ with open("base.dts", "w") as base:
 run(oversized_overlays)
 run(most_nodes, options=["--base", "base.dts"])
 run(most_overlays)
+run(longest_refusal)
+with open("bus.dts", "w") as base:
+    base.write("/ { soc { i2c0: i2c@2000 { }; }; };")
+run(replace_on_full_board, options=["--base", "bus.dts"])
 run(longest_values)
 run(most_sent_ahead, options=["--base", "base.dts"])
 run(no_memory_to_parse, settings=[("STET_MEMORY", "60M")])
@@ -193,3 +267,4 @@ assert {("load", True), ("load", False), ("dump", False)} <= outcomes
 
 if ALL_NODES:
     run(out_of_memory, settings=[("STET_MEMORY", "300M")])
+    run(replace_speed)
