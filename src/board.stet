@@ -1,7 +1,9 @@
 // The loaded overlays and the live tree that they make.
 part board_lemmas
 
-import ./history { Step, has_steps_by, is_allowed, is_spare, references, steps_of, without }
+import ./history {
+  Step, has_steps_by, is_allowed, is_broken, is_spare, references, steps_of, without,
+}
 import ./overlay { Overlay }
 import ./tree { Conflict, Tree }
 
@@ -17,8 +19,9 @@ pub type Board {
   pub readonly overlays: List<Loaded> = [],  // in the order they were loaded
   pub readonly live: Frozen<Tree>,
 }
-  // The live tree is always what loading these overlays onto the base, in order, would give.
-  claim identical(after_loading(@base.value, @overlays), some(@live.value))
+  // The live tree is always what loading these overlays onto the base, in order, would give. Those
+  // loads are never refused, since their names differ and the live tree's history is allowed.
+  claim if after_loading(@base.value, @overlays) is some(tree) { identical(tree, @live.value) }
   claim identical(@live.history, history_of(@base.history, @overlays))
 
   // No two loaded overlays share a name, and each has a layer of its own in the live tree.
@@ -86,8 +89,8 @@ pub ReplaceRefusal is Shown {
       :not_loaded => UnloadRefusal.not_loaded.text()
       :would_not_load(refusal) => refusal.text()
       :would_break(broken) => {
-        reasons = broken.map(each => "\n{each.name}: {each.reason.text()}").join("")
-        "it would break {broken.map(each => copy each.name).join(", ")}{reasons}"
+        reasons = broken.map(each => "{each.name}: {each.reason.text()}").join("\n")
+        "it would break {broken.map(each => copy each.name).join(", ")}\n{reasons}"
       }
     }
   }
@@ -119,9 +122,7 @@ pub fn Board.load(edit self, take added: Loaded) fails LoadRefusal {
   claim succeeds == (old self).accepts(added)
 
   if @overlays.size >= max_overlays { fail LoadRefusal.too_many }
-  if @overlays.sum(each => each.source.size) + added.source.size > max_total_size {
-    fail LoadRefusal.too_large
-  }
+  if @total_size() + added.source.size > max_total_size { fail LoadRefusal.too_large }
 
   draft = copy @live.value  // A conflict can turn up halfway through.
   grown = draft.with_overlay(added.name, added.contents.value) catch e {
@@ -160,15 +161,65 @@ pub fn Board.unload(edit self, name: Str) fails UnloadRefusal {
   self = Board { base: @base, overlays: remaining, live: Frozen.of(rebuilt) }
 }
 
+// The history up to and including the new text for the overlay at this position.
+spec fn Board.history_with(self, position: Int, changed: Loaded) -> [Step] {
+  history_of(@base.history, @overlays.first_items(position) + [changed])
+}
+
+// The new text fits within the limit, and loads after the base and the earlier overlays.
+pub spec fn Board.has_place_for(self, position: Int, changed: Loaded) -> Bool {
+  @overlays.get(position) is some(current)
+    and @overlays.sum(each => each.source.size) - current.source.size + changed.source.size
+      <= max_total_size
+    and is_allowed(@history_with(position, changed))
+}
+
+// The names of the later overlays that the new text would break, oldest first.
+pub spec fn Board.broken_by(self, position: Int, changed: Loaded) -> [Text] {
+  if not 0 <= position < @overlays.size { return [] }
+  trial_of(@live.history, @history_with(position, changed), @overlays[position + 1..]).broken
+}
+
+spec data Trial { history: List<Step>, broken: List<Text> }
+
+// Tries the overlays in order, each without the broken ones before it.
+spec fn trial_of(was: [Step], start: [Step], overlays: [Loaded]) -> Trial {
+  last = overlays.last() else return Trial { history: start, broken: [] }
+  so_far = trial_of(was, start, overlays[..overlays.size - 1])
+  if is_broken(was, so_far.history, last.name, last.contents.value) {
+    return Trial { history: so_far.history, broken: so_far.broken + [last.name] }
+  }
+
+  steps = steps_of(so_far.history, last.name, last.contents.value)
+  Trial { history: so_far.history + steps, broken: so_far.broken }
+}
+
 // Swaps in new text for the loaded overlay of the same name. As for an unload, the tree is built
 // again from the base.
 pub fn Board.replace(edit self, take changed: Loaded) fails ReplaceRefusal {
+  claim never panics except ["deep recursion"]
+  claim if fails { identical(self, old self) }
+  claim identical(@base, old @base)
+  claim match (old self).position_of(changed.name) {
+    none => fails :not_loaded
+    some(at) => if not (old self).has_place_for(at, changed) {
+      fails :would_not_load(_)
+    } else if (old self).broken_by(at, changed).is_empty() {
+      succeeds
+        and identical(@overlays, (old @overlays)[..at] + [changed] + (old @overlays)[at + 1..])
+    } else {
+      fails :would_break(broken)
+        and broken.map(each => each.name) == (old self).broken_by(at, changed)
+    }
+  }
+
   position = @position_of(changed.name) else fail ReplaceRefusal.not_loaded
-  overlays = @overlays[..position] + [changed] + @overlays[position + 1..]
-  if overlays.sum(each => each.source.size) > max_total_size {
+  if @total_size() - @overlays[position].source.size + changed.source.size > max_total_size {
     fail ReplaceRefusal.would_not_load(:too_large)
   }
 
+  overlays = @overlays[..position] + [changed] + @overlays[position + 1..]
+  proof history_grows(@base.history, @overlays, position)
   earlier = replay(@base.value, overlays[..position]) catch _ {
     panic("replay is proved not to fail")
   }
@@ -178,7 +229,20 @@ pub fn Board.replace(edit self, take changed: Loaded) fails ReplaceRefusal {
   }
 
   var broken = List<Broken>()
-  for later in overlays[position + 1..] {
+  spec start = draft.history
+  for at, later in @overlays[position + 1..] {
+    invariant identical(
+      draft.history,
+      trial_of(@live.history, start, @overlays[position + 1..][..at]).history,
+    )
+    invariant broken.map(each => each.name)
+      == trial_of(@live.history, start, @overlays[position + 1..][..at]).broken
+    invariant every each in @overlays[position + 1 + at..] { not draft.has_layer(each.name) }
+    invariant if broken.is_empty() {
+      is_tree_of(draft, @base.value, overlays[..position + 1 + at])
+    }
+
+    proof @has_nodes_of(position + 1 + at)
     draft.reapply(later.name, later.contents.value, @live.value) catch reason {
       broken.push(Broken { name: later.name, reason })
     }
@@ -186,6 +250,12 @@ pub fn Board.replace(edit self, take changed: Loaded) fails ReplaceRefusal {
 
   if not broken.is_empty() { fail ReplaceRefusal.would_break(broken) }
   self = Board { base: @base, overlays, live: Frozen.of(draft) }
+}
+
+fn Board.total_size(self) -> Int {
+  claim never panics
+
+  @overlays.sum(each => each.source.size)
 }
 
 pub fn Board.position_of(self, name: Str) -> Size? {

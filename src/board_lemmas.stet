@@ -85,3 +85,20 @@ proof fn others_are_kept(base: [Step], overlays: [Loaded], position: Int) {
     prove identical(without(before + own, gone), without(before, gone) + own)
   }
 }
+
+spec fn is_tree_of(tree: Tree, base: Tree, overlays: [Loaded]) -> Bool {
+  (if after_loading(base, overlays) is some(loaded) { identical(loaded, tree) })
+    and identical(tree.history, history_of(base.history, overlays))
+    and has_layers(tree, base, overlays)
+}
+
+proof fn Board.has_nodes_of(self, position: Int) {
+  require 0 <= position < @overlays.size
+
+  spec loaded = @overlays[position]
+  claim history.has_nodes_of(@live.history, loaded.name, loaded.contents.fragments)
+
+  history_grows(@base.history, @overlays, position + 1)
+  before = history_of(@base.history, @overlays[..position])
+  history.nodes_stay(before, loaded.name, loaded.contents.fragments, @live.history)
+}

@@ -2,7 +2,7 @@
 //
 // An overlay's text stands for a list of small steps. A history is the steps of the base and then
 // of each loaded overlay, and it decides all that's in the tree.
-part history_lemmas
+part history_lemmas, reapply_lemmas
 
 import ./overlay { Block, Child, Fragment, Overlay, Property, Target, max_node_depth }
 import ./value { Value }
@@ -244,4 +244,40 @@ pub spec fn without(history: [Step], gone: Str) -> [Step] {
 // No other overlay references this one.
 pub spec fn is_spare(history: [Step], gone: Str) -> Bool {
   every step in history { step.by == gone or not references(history, step.by, gone) }
+}
+
+// Applying an overlay again, after an earlier one's text has changed.
+
+// `was` is the history from before the change, and `history` is all that now comes before the
+// overlay.
+pub spec fn is_broken(was: [Step], history: [Step], by: Str, overlay: Overlay) -> Bool {
+  not is_allowed(history + steps_of(history, by, overlay))
+    or has_lost(was, history + first_pass(history, by, overlay.fragments), by, overlay.fragments)
+}
+
+// At some place in its text, the overlay now has its own node or label where it had another's.
+pub spec fn has_lost(was: [Step], now: [Step], by: Str, fragments: [Fragment]) -> Bool {
+  any at, thing in mentions(now, fragments) {
+    maker_of(now, thing) == by
+      and mentions(was, fragments).get(at) is some(found)
+      and maker_of(was, found) != by
+  }
+}
+
+// What each `label:` and each `name { };` stands for, in the order they're written.
+pub spec fn mentions(history: [Step], fragments: [Fragment]) -> [Thing] {
+  fragments.flat_map(each => {
+    label_mentions(each.block.labels)
+      + child_mentions(start_of(history, each.target), each.block.children)
+  })
+}
+
+pub spec fn label_mentions(labels: [Text]) -> [Thing] { labels.map(label => Thing.label(label)) }
+
+pub spec fn child_mentions(path: NodePath, children: [Child]) -> [Thing] {
+  children.flat_map(child => {
+    label_mentions(child.block.labels)
+      + [Thing.node(:child(path, child.name))]
+      + child_mentions(:child(path, child.name), child.block.children)
+  })
 }

@@ -63,10 +63,21 @@ spec fn is_truthful(reply: Str, request: Request, earlier: Board, now: Board) ->
   }
 }
 
-// The reply to a load or an unload is the one that the board's rules call for.
+// The reply to a load, a replace or an unload is the one that the board's rules call for.
 spec fn is_right(reply: Str, request: Request, earlier: Board) -> Bool {
   match request {
     :load(added) => reply.starts_with(if earlier.accepts(added) { "ok" } else { "refused" })
+    :replace(changed) => match earlier.position_of(changed.name) {
+      some(at) if earlier.has_place_for(at, changed) => {
+        broken = earlier.broken_by(at, changed)
+        if broken.is_empty() {
+          reply.starts_with("ok")
+        } else {
+          reply.starts_with("refused: it would break {broken.join(", ")}\n")
+        }
+      }
+      else => reply.starts_with("refused")
+    }
     :unload(name) => match earlier.position_of(name) {
       none => reply.starts_with("refused")
       some(at) => if earlier.blockers(at).is_empty() {
@@ -75,7 +86,7 @@ spec fn is_right(reply: Str, request: Request, earlier: Board) -> Bool {
         reply == "refused: it's referenced by {earlier.blockers(at).join(", ")}\n.\n"
       }
     }
-    :replace(_) | :why(_) | :show(_) | :list | :dump(_) => true
+    :why(_) | :show(_) | :list | :dump(_) => true
   }
 }
 
@@ -105,6 +116,7 @@ fn load(edit current: Board, added: Loaded) -> Text {
 
 fn replace_text(edit current: Board, changed: Loaded) -> Text {
   claim is_truthful(result, :replace(changed), old current, current)
+  claim is_right(result, :replace(changed), old current)
 
   current.replace(changed) catch refusal {
     return refuse_text(:replace, changed.name, refusal.text())
@@ -116,6 +128,7 @@ fn replace_text(edit current: Board, changed: Loaded) -> Text {
 
 pub fn refuse_text(command: TextCommand, name: Str, reason: Str) -> Text {
   claim result == protocol.refused(reason)
+  claim result.starts_with("refused")
 
   match command {
     :load => refuse("load refused", name, reason)

@@ -212,7 +212,7 @@ fn Tree.add_all_nodes(edit self, layer: Id<Layer>, fragments: [Fragment]) -> Lis
   spec steps = history.first_pass(old @history, by, fragments)
   proved require @layers.has(layer)
   claim if succeeds { @took(old self, steps) } else { (old self).refuses(steps) }
-  claim if succeeds { @has_targets(by, result, fragments) }
+  claim if succeeds { @has_targets(by, result, fragments) } else { @took_part(old self, steps) }
 
   var targets = List<Id<Node>>()
   for at, fragment in fragments {
@@ -255,6 +255,7 @@ fn Tree.use_target(edit self, layer: Id<Layer>, target: Target) -> Id<Node>? {
   spec steps = history.target_steps(by, target)
   proved require @layers.has(layer)
   claim if result is none { (old self).refuses(steps) } else { @took(old self, steps) }
+  claim if result is none { @took_part(old self, steps) }
   claim if result is some(node) {
     @is_target(node, target) and @is_at(node, start_of(old @history, target))
   }
@@ -315,6 +316,7 @@ fn Tree.add_nodes_and_labels(edit self, layer: Id<Layer>, node: Id<Node>, block:
   spec steps = history.node_steps(by, path, block)
   proved require @layers.has(layer) and @nodes.has(node)
   claim if succeeds { @took(old self, steps) } else { (old self).refuses(steps) }
+  claim if fails { @took_part(old self, steps) }
 
   for at, label in block.labels {
     invariant @took(old self, history.label_steps(by, path, block.labels[..at]))

@@ -4,32 +4,42 @@ part of tree
 // Applies an overlay that's a layer of `previous`. A broken one is taken out again, since copying
 // the tree for each of hundreds of overlays would take too long.
 pub fn Tree.reapply(edit self, name: Str, applied: Overlay, previous: Tree) fails Conflict {
+  spec steps = history.steps_of(old @history, name, applied)
+  proved require not @has_layer(name)
+  proved require history.has_nodes_of(previous.history, name, applied.fragments)
+  claim fails == history.is_broken(previous.history, old @history, name, applied)
+  claim identical(@history, if succeeds { old @history + steps } else { old @history })
+  claim every other: Text {
+    @has_layer(other) == ((old self).has_layer(other) or (succeeds and other == name))
+  }
+
+  // An overlay that isn't broken gives the same tree as if it had been loaded.
+  claim if succeeds {
+    if (old self).with_overlay(name, applied) returns tree { identical(self, tree) }
+  }
+
   layer = @layers.add(name, Layer {}) else fail Conflict.already_loaded
 
   // Every check comes before the first property is set, since that can't be undone.
-  targets = @add_and_check_nodes(layer, name, applied, previous) catch conflict {
-    @remove_layer(layer)
+  targets = {
+    starts = @add_all_nodes(layer, applied.fragments)
+    proof history.second_pass_needs_labels(@history, name, applied.fragments)
+    for fragment in applied.fragments { @check_values(fragment.block) }
+    if @find_lost(name, applied, previous) is some(lost) { fail Conflict.lost(@describe(lost)) }
+    starts
+  } catch conflict {
+    proof history.first_pass_sets_nothing(old @history, name, applied.fragments)
+    @remove_layer(layer, proof_only(old self))
     fail conflict
   }
 
   @set_all_properties(layer, targets, applied.fragments)
 }
 
-fn Tree.add_and_check_nodes(
-  edit self,
-  layer: Id<Layer>,
-  name: Str,
-  applied: Overlay,
-  previous: Tree,
-) -> List<Id<Node>> fails Conflict {
-  targets = @add_all_nodes(layer, applied.fragments)
-  for fragment in applied.fragments { @check_values(fragment.block) }
-  if @find_lost(name, applied, previous) is some(lost) { fail Conflict.lost(@describe(lost)) }
-  targets
-}
-
 // Fails just as `set_properties` would.
 fn Tree.check_values(self, block: Block) fails Conflict {
+  claim succeeds == history.resolves(@history, block)
+
   for property in block.properties {
     for label in property.value.labels() {
       if @labels.find(label) is none { fail Conflict.unresolved(label) }
@@ -42,8 +52,15 @@ fn Tree.check_values(self, block: Block) fails Conflict {
 // Returns what the layer has added itself at the first place in its text where, in `previous`, it
 // found another's node or label.
 fn Tree.find_lost(self, name: Str, applied: Overlay, previous: Tree) -> Reference? {
-  before = previous.mentions(applied)
-  for at, now in @mentions(applied) {
+  proved require history.has_nodes_of(@history, name, applied.fragments)
+  proved require history.has_nodes_of(previous.history, name, applied.fragments)
+  claim (result is not none)
+    == history.has_lost(previous.history, @history, name, applied.fragments)
+  claim if result is some(lost) { @thing_at(lost) is not none }
+
+  before = previous.mentions(proof_only(name), applied)
+  proof history.mentions_line_up(previous.history, @history, applied.fragments)
+  for at, now in @mentions(proof_only(name), applied) {
     if @is_added_by(now, name) and not previous.is_added_by(before[at], name) { return now }
   }
 
@@ -51,6 +68,8 @@ fn Tree.find_lost(self, name: Str, applied: Overlay, previous: Tree) -> Referenc
 }
 
 fn Tree.is_added_by(self, reference: Reference, name: Str) -> Bool {
+  claim if @thing_at(reference) is some(thing) { result == (maker_of(@history, thing) == name) }
+
   maker = match reference {
     :label(label) => @layer_labels.owner_of(label)
     :node(node) => @layer_nodes.owner_of(node)
@@ -61,45 +80,204 @@ fn Tree.is_added_by(self, reference: Reference, name: Str) -> Bool {
 
 // Returns what each `label:` and each `name { };` stands for, in the order they're written. The
 // overlay's nodes and labels have to be in the tree.
-fn Tree.mentions(self, applied: Overlay) -> List<Reference> {
+fn Tree.mentions(self, by: ProofOnly<Text>, applied: Overlay) -> List<Reference> {
+  proved require history.has_nodes_of(@history, by, applied.fragments)
+  claim @stands_for(result, history.mentions(@history, applied.fragments))
+
   var found = List<Reference>()
-  for fragment in applied.fragments {
+  for at, fragment in applied.fragments {
+    invariant @stands_for(found, history.mentions(@history, applied.fragments[..at]))
+
+    proof history.labels_were_added(
+      @history,
+      by,
+      start_of(@history, fragment.target),
+      fragment.block,
+    )
     @list_labels(edit found, fragment.block.labels)
     start = @find(fragment.target) else panic("the overlay's targets are in the tree")
-    @list_children(edit found, start, fragment.block.children)
+    @list_children(edit found, by, start, fragment.block)
   }
 
   found
 }
 
 fn Tree.list_labels(self, edit found: List<Reference>, names: [Text]) {
-  for name in names {
+  proved require every name in names { exists(@history, :label(name)) }
+  claim @has_listed(old found, found, history.label_mentions(names))
+
+  for at, name in names {
+    invariant @has_listed(old found, found, history.label_mentions(names[..at]))
+
     found.push(:label(@labels.find(name) else panic("the overlay's labels are in the tree")))
   }
 }
 
-fn Tree.list_children(self, edit found: List<Reference>, parent: Id<Node>, children: [Child]) {
-  for child in children {
+fn Tree.list_children(
+  self,
+  edit found: List<Reference>,
+  by: ProofOnly<Text>,
+  parent: Id<Node>,
+  block: Block,
+) {
+  spec path = @place_of(parent)
+  proved require @nodes.has(parent) and @has_nodes(by, parent, block)
+  claim @has_listed(old found, found, history.child_mentions(path, block.children))
+
+  for at, child in block.children {
+    invariant @has_listed(old found, found, history.child_mentions(path, block.children[..at]))
+
+    proof history.child_was_added(@history, by, path, block, at)
+    proof history.labels_were_added(@history, by, :child(path, child.name), child.block)
     @list_labels(edit found, child.block.labels)
     node = @find_child(parent, child.name) else panic("the overlay's nodes are in the tree")
     found.push(:node(node))
-    @list_children(edit found, node, child.block.children)
+    @list_children(edit found, by, node, child.block)
   }
 }
 
 // Takes out the latest layer, which hasn't set any property.
-fn Tree.remove_layer(edit self, layer: Id<Layer>) {
+fn Tree.remove_layer(edit self, layer: Id<Layer>, earlier: ProofOnly<Tree>) {
+  spec by = (old self).name_of(layer)
+  proved require @layers.has(layer) and history.only_adds_to(@history, earlier.history, by)
+  claim identical(@history, earlier.history)
+  claim every other: Text {
+    @has_layer(other) == ((old self).has_layer(other) and other != by)
+  }
+
+  proof history.undoing(@history, earlier.history, by)
+  proof @layer_is_removable(layer, earlier)
   @node_uses.remove_left(layer)
   @label_uses.remove_left(layer)
-  for label in @layer_labels.remove_owner(layer) {
+  labels = @layer_labels.remove_owner(layer)
+  for at, label in labels {
+    invariant every id: Id<Label> {
+      if labels[..at].has(id) {
+        not @labels.has(id) and @node_labels.owner_of(id) is none
+      } else {
+        identical(@labels.get(id), (old self).labels.get(id))
+          and @node_labels.owner_of(id) == (old self).node_labels.owner_of(id)
+      }
+    }
+
+    invariant every name: Text {
+      @labels.find(name) == match (old self).labels.find(name) {
+        some(id) if not labels[..at].has(id) => some(id)
+        else => none
+      }
+    }
+
     _ = @node_labels.remove_member(label)
     _ = @labels.remove(label)
   }
 
-  for node in @layer_nodes.remove_owner(layer) {
+  nodes = @layer_nodes.remove_owner(layer)
+  for at, node in nodes {
+    invariant every id: Id<Node> {
+      if nodes[..at].has(id) {
+        not @nodes.has(id) and @children.owner_of(id) is none
+      } else {
+        identical(@nodes.get(id), (old self).nodes.get(id))
+          and @children.owner_of(id) == (old self).children.owner_of(id)
+      }
+    }
+
+    invariant every place: Place {
+      @nodes.find(place) == match (old self).nodes.find(place) {
+        some(id) if not nodes[..at].has(id) => some(id)
+        else => none
+      }
+    }
+
     _ = @children.remove_member(node)
     _ = @nodes.remove(node)
   }
 
   _ = @layers.remove(layer)
+  prove every id: Id<Node> {
+    if (old self).layer_nodes.owner_of(id) == layer {
+      not @nodes.has(id) and @children.owner_of(id) is none
+    } else {
+      identical(@nodes.get(id), (old self).nodes.get(id))
+        and @children.owner_of(id) == (old self).children.owner_of(id)
+    }
+  }
+
+  prove every id: Id<Label> {
+    if (old self).layer_labels.owner_of(id) == layer {
+      not @labels.has(id) and @node_labels.owner_of(id) is none
+    } else {
+      identical(@labels.get(id), (old self).labels.get(id))
+        and @node_labels.owner_of(id) == (old self).node_labels.owner_of(id)
+    }
+  }
+
+  prove every name: Text {
+    if exists(earlier.history, :label(name)) {
+      (old self).labels.find(name) is some(id)
+        and @labels.get(id) is some(label)
+        and label.name == name
+    }
+  }
+
+  prove every place: Place {
+    @nodes.find(place) == match (old self).nodes.find(place) {
+      some(id) if (old self).layer_nodes.owner_of(id) != layer => some(id)
+      else => none
+    }
+  }
+
+  prove every id: Id<Node> {
+    if @nodes.has(id) { @place_of(id) == (old self).place_of(id) }
+  }
+
+  prove every id: Id<Layer> {
+    if @layers.has(id) {
+      @name_of(id) == (old self).name_of(id) and @name_of(id) != by
+    }
+  }
+
+  prove every id: Id<Node> {
+    if @nodes.get(id) is some(node) {
+      @layer_nodes.owner_of(id) == (old self).layer_nodes.owner_of(id)
+        and maker_of(earlier.history, :node(node.path)) == maker_of(old @history, :node(node.path))
+    }
+  }
+
+  prove every id: Id<Label> {
+    if @labels.get(id) is some(label) {
+      @layer_labels.owner_of(id) == (old self).layer_labels.owner_of(id)
+        and maker_of(earlier.history, :label(label.name))
+          == maker_of(old @history, :label(label.name))
+    }
+  }
+
+  prove every id: Id<Node> {
+    if @nodes.get(id) is some(node) {
+      match @layer_nodes.owner_of(id) {
+        some(maker) => @layers.has(maker)
+          and maker_of(earlier.history, :node(node.path)) == (old self).name_of(maker)
+        none => maker_of(earlier.history, :node(node.path)) is none
+      }
+    }
+  }
+
+  prove every id: Id<Label> {
+    if @labels.get(id) is some(label) {
+      match @layer_labels.owner_of(id) {
+        some(maker) => @layers.has(maker)
+          and maker_of(earlier.history, :label(label.name)) == (old self).name_of(maker)
+        none => maker_of(earlier.history, :label(label.name)) is none
+      }
+    }
+  }
+
+  @history = proof_only(earlier.history)
+  prove every id: Id<Node> {
+    if @nodes.get(id) is some(node) { @is_maker(@layer_nodes.owner_of(id), :node(node.path)) }
+  }
+
+  prove every id: Id<Label> {
+    if @labels.get(id) is some(label) { @is_maker(@layer_labels.owner_of(id), :label(label.name)) }
+  }
 }

@@ -178,6 +178,13 @@ spec fn Tree.took(self, earlier: Tree, steps: [Step]) -> Bool {
 
 spec fn Tree.refuses(self, steps: [Step]) -> Bool { not is_allowed(@history + steps) }
 
+// As `took`, but it may have stopped anywhere in the steps.
+spec fn Tree.took_part(self, earlier: Tree, steps: [Step]) -> Bool {
+  earlier.history.is_prefix_of(@history)
+    and @history.is_prefix_of(earlier.history + steps)
+    and identical(@layers, earlier.layers)
+}
+
 // These steps come next in all that the earlier tree was to take. So if one of them is refused, the
 // whole list is.
 spec fn Tree.is_due(self, next: [Step], earlier: Tree, steps: [Step]) -> Bool {
@@ -210,4 +217,105 @@ spec fn Tree.has_nodes(self, by: Str, node: Id<Node>, block: Block) -> Bool {
 
 spec fn Tree.is_target(self, node: Id<Node>, target: Target) -> Bool {
   exists(@history, history.named_by(target)) and @is_at(node, start_of(@history, target))
+}
+
+spec fn Tree.stands_for(self, references: [Reference], things: [Thing]) -> Bool {
+  references.size == things.size and every at, each in references { @thing_at(each) == things[at] }
+}
+
+spec fn Tree.has_listed(self, earlier: [Reference], now: [Reference], things: [Thing]) -> Bool {
+  earlier.is_prefix_of(now) and @stands_for(now[earlier.size..], things)
+}
+
+// The layer has just the nodes and labels that the earlier tree lacked, and nothing else needs
+// them.
+proof fn Tree.layer_is_removable(self, layer: Id<Layer>, earlier: Tree) {
+  require @layers.has(layer) and history.only_adds_to(@history, earlier.history, @name_of(layer))
+  claim every id: Id<Node> {
+    if @nodes.get(id) is some(node) {
+      (@layer_nodes.owner_of(id) == layer) == not exists(earlier.history, :node(node.path))
+    }
+  }
+
+  claim every id: Id<Label> {
+    if @labels.get(id) is some(label) {
+      (@layer_labels.owner_of(id) == layer) == not exists(earlier.history, :label(label.name))
+    }
+  }
+
+  claim every id: Id<Node> {
+    if @children.owner_of(id) is some(parent) and @layer_nodes.owner_of(parent) == layer {
+      @layer_nodes.owner_of(id) == layer
+    }
+  }
+
+  claim every id: Id<Label> {
+    if @node_labels.owner_of(id) is some(node) and @layer_nodes.owner_of(node) == layer {
+      @layer_labels.owner_of(id) == layer
+    }
+  }
+
+  claim every parent: Id<Node> {
+    every name: Text {
+      if @nodes.has(parent) and exists(earlier.history, :node(:child(@place_of(parent), name))) {
+        @nodes.find(Place { parent, name }) is some(child) and @layer_nodes.owner_of(child) != layer
+      }
+    }
+  }
+
+  claim every user: Id<Layer> {
+    every id: Id<Node> {
+      if @node_uses.has(user, id) and @layer_nodes.owner_of(id) == layer { user == layer }
+    }
+  }
+
+  claim every user: Id<Layer> {
+    every id: Id<Label> {
+      if @label_uses.has(user, id) and @layer_labels.owner_of(id) == layer { user == layer }
+    }
+  }
+
+  claim every id: Id<Node> {
+    if @nodes.get(id) is some(node) {
+      every _, assigned in node.properties {
+        every label: Text {
+          if assigned.refers_to(label) { exists(earlier.history, :label(label)) }
+        }
+      }
+    }
+  }
+
+  history.undoing(@history, earlier.history, @name_of(layer))
+  earlier.values_resolve()
+  prove every id: Id<Node> {
+    if @nodes.get(id) is some(node) {
+      every name, assigned in node.properties {
+        value_of(earlier.history, node.path, name) == assigned
+      }
+    }
+  }
+}
+
+proof fn Tree.values_resolve(self) {
+  claim every path: NodePath {
+    every name: Text {
+      every label: Text {
+        if value_of(@history, path, name) is some(value) and value.refers_to(label) {
+          exists(@history, :label(label))
+        }
+      }
+    }
+  } by {
+    prove if value_of(@history, path, name) is not none {
+      any id: Id<Node> { @is_at(id, path) }
+    }
+
+    prove every id: Id<Node> {
+      if @is_at(id, path)
+          and value_of(@history, path, name) is some(value)
+          and value.refers_to(label) {
+        @labels.find(label) is not none
+      }
+    }
+  }
 }
