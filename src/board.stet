@@ -180,6 +180,21 @@ pub spec fn Board.broken_by(self, position: Int, changed: Loaded) -> [Text] {
   trial_of(@live.history, @history_with(position, changed), @overlays[position + 1..]).broken
 }
 
+// However the board came about, I can always send an overlay's own text back.
+pub proof fn Board.takes_same_text(self, position: Int) {
+  require 0 <= position < @overlays.size
+  claim @has_place_for(position, @overlays[position])
+  claim @broken_by(position, @overlays[position]).is_empty()
+
+  prove identical(
+    @overlays.first_items(position) + [@overlays[position]],
+    @overlays[..position + 1],
+  )
+
+  history_grows(@base.history, @overlays, position + 1)
+  @same_text_breaks_none_of(position, @overlays.size)
+}
+
 spec data Trial { history: List<Step>, broken: List<Text> }
 
 // Tries the overlays in order, each without the broken ones before it.

@@ -1,4 +1,5 @@
-// Why the other overlays still load once an unreferenced one has gone.
+// Why the other overlays still load once an unreferenced one has gone, and what a replace relies
+// on.
 part of board
 
 proof fn Board.can_spare(self, position: Int) {
@@ -101,4 +102,21 @@ proof fn Board.has_nodes_of(self, position: Int) {
   history_grows(@base.history, @overlays, position + 1)
   before = history_of(@base.history, @overlays[..position])
   history.nodes_stay(before, loaded.name, loaded.contents.fragments, @live.history)
+}
+
+proof fn Board.same_text_breaks_none_of(self, position: Int, end: Int) {
+  require 0 <= position < end <= @overlays.size
+
+  spec start = history_of(@base.history, @overlays[..position + 1])
+  spec trial = trial_of(@live.history, start, @overlays[position + 1..end])
+  claim trial.broken.is_empty()
+    and identical(trial.history, history_of(@base.history, @overlays[..end]))
+
+  if end > position + 1 {
+    last = @overlays[end - 1]
+    before = history_of(@base.history, @overlays[..end - 1])
+    @same_text_breaks_none_of(position, end - 1)
+    history_grows(@base.history, @overlays, end)
+    history.unchanged_is_unbroken(@live.history, before, last.name, last.contents.value)
+  }
 }

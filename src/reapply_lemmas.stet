@@ -234,3 +234,27 @@ pub proof fn mentions_line_up(a: [Step], b: [Step], fragments: [Fragment]) {
     child_mentions_line_up(start_of(a, last.target), start_of(b, last.target), last.block.children)
   }
 }
+
+// An overlay isn't broken if all that came before it is as it was.
+pub proof fn unchanged_is_unbroken(was: [Step], history: [Step], by: Str, overlay: Overlay) {
+  require (history + steps_of(history, by, overlay)).is_prefix_of(was), is_allowed(was)
+  claim not is_broken(was, history, by, overlay)
+
+  now = history + first_pass(history, by, overlay.fragments)
+  rest = was[now.size..]
+  prove identical(was, now + rest)
+  start_is_allowed(now, was)
+  nodes_stay(history, by, overlay.fragments, now)
+  prove every each in overlay.fragments {
+    start_of(was, each.target) == start_of(now, each.target)
+  } by {
+    if each.target is :label(label) { holders_stay(now, rest, label) }
+  }
+
+  prove identical(mentions(was, overlay.fragments), mentions(now, overlay.fragments))
+  prove every thing: Thing {
+    if maker_of(now, thing) == by { maker_of(was, thing) == by }
+  } by {
+    makers_stay(now, rest, thing)
+  }
+}
