@@ -186,11 +186,6 @@ pub proof fn Board.takes_same_text(self, position: Int) {
   claim @has_place_for(position, @overlays[position])
   claim @broken_by(position, @overlays[position]).is_empty()
 
-  prove identical(
-    @overlays.first_items(position) + [@overlays[position]],
-    @overlays[..position + 1],
-  )
-
   history_grows(@base.history, @overlays, position + 1)
   @same_text_breaks_none_of(position, @overlays.size)
 }

@@ -19,8 +19,6 @@ pub proof fn nodes_stay(start: [Step], by: Str, fragments: [Fragment], whole: [S
     before = start + first_pass(start, by, earlier)
     reached = before + target_steps(by, last.target)
     below = node_steps(by, start_of(before, last.target), last.block)
-    prove (reached + below).is_prefix_of(whole)
-    start_is_allowed(reached, whole)
     target_stays(before, by, last.target, whole)
     additions_stay(reached, below, whole)
   }
@@ -55,10 +53,6 @@ proof fn additions_stay(start: [Step], steps: [Step], whole: [Step]) {
 pub proof fn labels_were_added(history: [Step], by: Str, path: NodePath, block: Block) {
   require has_added(history, node_steps(by, path, block))
   claim every label in block.labels { exists(history, :label(label)) }
-
-  prove every at, label in block.labels { exists(history, :label(label)) } by {
-    prove node_steps(by, path, block)[at] == Step { by, action: :put_label(path, label) }
-  }
 }
 
 // The second pass is allowed just when each label in a value exists.
@@ -96,10 +90,6 @@ proof fn setting_needs_labels(history: [Step], by: Str, path: NodePath, property
   claim adds_nothing(setting_steps(by, path, property))
   claim permits_all(history, setting_steps(by, path, property))
     == every label in property.value.label_list() { exists(history, :label(label)) }
-
-  prove every at, label in property.value.label_list() {
-    setting_steps(by, path, property)[at] == Step { by, action: :need(:label(label)) }
-  }
 }
 
 proof fn block_needs_labels(history: [Step], by: Str, path: NodePath, block: Block) {
@@ -189,15 +179,10 @@ pub proof fn undoing(whole: [Step], start: [Step], by: Str) {
   claim every thing: Thing {
     maker_of(start, thing)
       == if maker_of(whole, thing) == by { none } else { maker_of(whole, thing) }
-  } by {
-    makers_stay(start, whole[start.size..], thing)
-    new_makers(start, whole[start.size..], thing)
   }
 
   claim every label: Text {
     if holder_of(start, label) is some(holder) { holder_of(whole, label) == holder }
-  } by {
-    holders_stay(start, whole[start.size..], label)
   }
 
   claim every path: NodePath {
@@ -210,8 +195,6 @@ pub proof fn undoing(whole: [Step], start: [Step], by: Str) {
     every thing: Thing {
       user == by or uses(whole, user, thing) == uses(start, user, thing)
     }
-  } by {
-    uses_stay(start, whole[start.size..], user, thing)
   }
 }
 
@@ -242,8 +225,6 @@ pub proof fn unchanged_is_unbroken(was: [Step], history: [Step], by: Str, overla
 
   now = history + first_pass(history, by, overlay.fragments)
   rest = was[now.size..]
-  prove identical(was, now + rest)
-  start_is_allowed(now, was)
   nodes_stay(history, by, overlay.fragments, now)
   prove every each in overlay.fragments {
     start_of(was, each.target) == start_of(now, each.target)

@@ -88,12 +88,6 @@ fn Tree.mentions(self, by: ProofOnly<Text>, applied: Overlay) -> List<Reference>
   for at, fragment in applied.fragments {
     invariant @stands_for(found, history.mentions(@history, applied.fragments[..at]))
 
-    proof history.labels_were_added(
-      @history,
-      by,
-      start_of(@history, fragment.target),
-      fragment.block,
-    )
     @list_labels(edit found, fragment.block.labels)
     start = @find(fragment.target) else panic("the overlay's targets are in the tree")
     @list_children(edit found, by, start, fragment.block)
@@ -106,9 +100,7 @@ fn Tree.list_labels(self, edit found: List<Reference>, names: [Text]) {
   proved require every name in names { exists(@history, :label(name)) }
   claim @has_listed(old found, found, history.label_mentions(names))
 
-  for at, name in names {
-    invariant @has_listed(old found, found, history.label_mentions(names[..at]))
-
+  for name in names {
     found.push(:label(@labels.find(name) else panic("the overlay's labels are in the tree")))
   }
 }

@@ -42,7 +42,7 @@ proof fn Tree.references_have_ids(self, user: Str, maker: Str) {
       any reference: Reference { @thing_at(reference) == thing }
     }
   } by {
-    cases thing
+    cases thing  // A node and a label have different kinds of id.
   }
 }
 
@@ -287,13 +287,6 @@ proof fn Tree.layer_is_removable(self, layer: Id<Layer>, earlier: Tree) {
 
   history.undoing(@history, earlier.history, @name_of(layer))
   earlier.values_resolve()
-  prove every id: Id<Node> {
-    if @nodes.get(id) is some(node) {
-      every name, assigned in node.properties {
-        value_of(earlier.history, node.path, name) == assigned
-      }
-    }
-  }
 }
 
 proof fn Tree.values_resolve(self) {
@@ -308,14 +301,6 @@ proof fn Tree.values_resolve(self) {
   } by {
     prove if value_of(@history, path, name) is not none {
       any id: Id<Node> { @is_at(id, path) }
-    }
-
-    prove every id: Id<Node> {
-      if @is_at(id, path)
-          and value_of(@history, path, name) is some(value)
-          and value.refers_to(label) {
-        @labels.find(label) is not none
-      }
     }
   }
 }
