@@ -335,6 +335,9 @@ fn Tree.add_nodes_and_labels(edit self, layer: Id<Layer>, node: Id<Node>, block:
     prove @is_due(opening, old self, steps)
 
     child_node = @open_child(layer, node, child.name)
+
+    // If it stops anywhere below, it has taken part of all the steps.
+    prove @is_due(below, old self, steps) and (old @history).is_prefix_of(@history)
     @add_nodes_and_labels(layer, child_node, child.block)
   }
 }
@@ -347,7 +350,7 @@ fn Tree.open_child(edit self, layer: Id<Layer>, parent: Id<Node>, name: Str) -> 
   spec step = Step { by: (old self).name_of(layer), action: :open(above, name) }
   proved require @layers.has(layer) and @nodes.has(parent)
   claim if succeeds { @took(old self, [step]) } else { (old self).refuses([step]) }
-  claim if succeeds { @is_at(result, path) }
+  claim if succeeds { @is_at(result, path) } else { identical(self, old self) }
 
   if @find_child(parent, name) is some(child) {
     proof history.depth_is_limited(@history, above, name)
@@ -376,6 +379,7 @@ fn Tree.add_label(edit self, layer: Id<Layer>, node: Id<Node>, name: Str) fails 
   spec step = Step { by: (old self).name_of(layer), action: :put_label(path, name) }
   proved require @layers.has(layer) and @nodes.has(node)
   claim if succeeds { @took(old self, [step]) } else { (old self).refuses([step]) }
+  claim if fails { identical(self, old self) }
 
   if @labels.find(name) is some(label) {
     holder = @node_labels.owner_of(label) else panic("every label is on a node")

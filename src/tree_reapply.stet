@@ -141,88 +141,12 @@ fn Tree.remove_layer(edit self, layer: Id<Layer>, earlier: ProofOnly<Tree>) {
   proof @layer_is_removable(layer, earlier)
   @node_uses.remove_left(layer)
   @label_uses.remove_left(layer)
-  labels = @layer_labels.remove_owner(layer)
-  for at, label in labels {
-    invariant every id: Id<Label> {
-      if labels[..at].has(id) {
-        not @labels.has(id) and @node_labels.owner_of(id) is none
-      } else {
-        identical(@labels.get(id), (old self).labels.get(id))
-          and @node_labels.owner_of(id) == (old self).node_labels.owner_of(id)
-      }
-    }
-
-    invariant every name: Text {
-      @labels.find(name) == match (old self).labels.find(name) {
-        some(id) if not labels[..at].has(id) => some(id)
-        else => none
-      }
-    }
-
-    _ = @node_labels.remove_member(label)
-    _ = @labels.remove(label)
-  }
-
-  nodes = @layer_nodes.remove_owner(layer)
-  for at, node in nodes {
-    invariant every id: Id<Node> {
-      if nodes[..at].has(id) {
-        not @nodes.has(id) and @children.owner_of(id) is none
-      } else {
-        identical(@nodes.get(id), (old self).nodes.get(id))
-          and @children.owner_of(id) == (old self).children.owner_of(id)
-      }
-    }
-
-    invariant every place: Place {
-      @nodes.find(place) == match (old self).nodes.find(place) {
-        some(id) if not nodes[..at].has(id) => some(id)
-        else => none
-      }
-    }
-
-    _ = @children.remove_member(node)
-    _ = @nodes.remove(node)
-  }
-
+  remove_owned(layer, edit @layer_labels, edit @node_labels, edit @labels)
+  remove_owned(layer, edit @layer_nodes, edit @children, edit @nodes)
   _ = @layers.remove(layer)
-  prove every id: Id<Node> {
-    if (old self).layer_nodes.owner_of(id) == layer {
-      not @nodes.has(id) and @children.owner_of(id) is none
-    } else {
-      identical(@nodes.get(id), (old self).nodes.get(id))
-        and @children.owner_of(id) == (old self).children.owner_of(id)
-    }
-  }
+  @history = proof_only(earlier.history)
 
-  prove every id: Id<Label> {
-    if (old self).layer_labels.owner_of(id) == layer {
-      not @labels.has(id) and @node_labels.owner_of(id) is none
-    } else {
-      identical(@labels.get(id), (old self).labels.get(id))
-        and @node_labels.owner_of(id) == (old self).node_labels.owner_of(id)
-    }
-  }
-
-  prove every name: Text {
-    if exists(earlier.history, :label(name)) {
-      (old self).labels.find(name) is some(id)
-        and @labels.get(id) is some(label)
-        and label.name == name
-    }
-  }
-
-  prove every place: Place {
-    @nodes.find(place) == match (old self).nodes.find(place) {
-      some(id) if (old self).layer_nodes.owner_of(id) != layer => some(id)
-      else => none
-    }
-  }
-
-  prove every id: Id<Node> {
-    if @nodes.has(id) { @place_of(id) == (old self).place_of(id) }
-  }
-
+  // All that's left is as it was, and so has the same maker.
   prove every id: Id<Layer> {
     if @layers.has(id) {
       @name_of(id) == (old self).name_of(id) and @name_of(id) != by
@@ -230,46 +154,61 @@ fn Tree.remove_layer(edit self, layer: Id<Layer>, earlier: ProofOnly<Tree>) {
   }
 
   prove every id: Id<Node> {
-    if @nodes.get(id) is some(node) {
-      @layer_nodes.owner_of(id) == (old self).layer_nodes.owner_of(id)
-        and maker_of(earlier.history, :node(node.path)) == maker_of(old @history, :node(node.path))
-    }
+    if @nodes.has(id) { @place_of(id) == (old self).place_of(id) }
   }
 
-  prove every id: Id<Label> {
-    if @labels.get(id) is some(label) {
-      @layer_labels.owner_of(id) == (old self).layer_labels.owner_of(id)
-        and maker_of(earlier.history, :label(label.name))
-          == maker_of(old @history, :label(label.name))
-    }
-  }
-
-  prove every id: Id<Node> {
-    if @nodes.get(id) is some(node) {
-      match @layer_nodes.owner_of(id) {
-        some(maker) => @layers.has(maker)
-          and maker_of(earlier.history, :node(node.path)) == (old self).name_of(maker)
-        none => maker_of(earlier.history, :node(node.path)) is none
-      }
-    }
-  }
-
-  prove every id: Id<Label> {
-    if @labels.get(id) is some(label) {
-      match @layer_labels.owner_of(id) {
-        some(maker) => @layers.has(maker)
-          and maker_of(earlier.history, :label(label.name)) == (old self).name_of(maker)
-        none => maker_of(earlier.history, :label(label.name)) is none
-      }
-    }
-  }
-
-  @history = proof_only(earlier.history)
   prove every id: Id<Node> {
     if @nodes.get(id) is some(node) { @is_maker(@layer_nodes.owner_of(id), :node(node.path)) }
   }
 
   prove every id: Id<Label> {
     if @labels.get(id) is some(label) { @is_maker(@layer_labels.owner_of(id), :label(label.name)) }
+  }
+}
+
+// Removes the nodes or the labels that the layer added, with the links to the nodes they're on.
+fn remove_owned<N: Key + Copy + Owned, T>(
+  layer: Id<Layer>,
+  edit makers: Groups<Layer, T>,
+  edit holders: Groups<Node, T>,
+  edit items: NamedIdMap<N, T>,
+) {
+  claim every id: Id<T> {
+    if (old makers).owner_of(id) == layer {
+      not items.has(id) and makers.owner_of(id) is none and holders.owner_of(id) is none
+    } else {
+      identical(items.get(id), (old items).get(id))
+        and makers.owner_of(id) == (old makers).owner_of(id)
+        and holders.owner_of(id) == (old holders).owner_of(id)
+    }
+  }
+
+  claim every name: N {
+    items.find(name) == match (old items).find(name) {
+      some(id) if (old makers).owner_of(id) != layer => some(id)
+      else => none
+    }
+  }
+
+  owned = makers.remove_owner(layer)
+  for at, member in owned {
+    invariant every id: Id<T> {
+      if owned[..at].has(id) {
+        not items.has(id) and holders.owner_of(id) is none
+      } else {
+        identical(items.get(id), (old items).get(id))
+          and holders.owner_of(id) == (old holders).owner_of(id)
+      }
+    }
+
+    invariant every name: N {
+      items.find(name) == match (old items).find(name) {
+        some(id) if not owned[..at].has(id) => some(id)
+        else => none
+      }
+    }
+
+    _ = holders.remove_member(member)
+    _ = items.remove(member)
   }
 }

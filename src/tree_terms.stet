@@ -255,6 +255,29 @@ proof fn Tree.layer_is_removable(self, layer: Id<Layer>, earlier: Tree) {
     }
   }
 
+  claim every id: Id<Node> {
+    if @nodes.get(id) is some(node) and @layer_nodes.owner_of(id) != layer {
+      maker_of(earlier.history, :node(node.path))
+        == @layer_nodes.owner_of(id).map(maker => @name_of(maker))
+    }
+  }
+
+  claim every id: Id<Label> {
+    if @labels.get(id) is some(label) and @layer_labels.owner_of(id) != layer {
+      maker_of(earlier.history, :label(label.name))
+        == @layer_labels.owner_of(id).map(maker => @name_of(maker))
+    }
+  }
+
+  claim every name: Text {
+    if exists(earlier.history, :label(name)) {
+      @labels.find(name) is some(id)
+        and @labels.get(id) is some(label)
+        and label.name == name
+        and @layer_labels.owner_of(id) != layer
+    }
+  }
+
   claim every parent: Id<Node> {
     every name: Text {
       if @nodes.has(parent) and exists(earlier.history, :node(:child(@place_of(parent), name))) {
