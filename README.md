@@ -1,7 +1,8 @@
 # Live Board Tree Server
 
-A TCP server that holds one board's running tree while engineers load and unload overlays from
-several shells. An overlay can be unloaded only when no later overlay references its labels or nodes.
+A TCP server that holds one board's running tree while engineers load, replace and unload overlays
+from several shells. An overlay can be unloaded only when no later overlay references its labels or
+nodes.
 
 ## Running it
 
@@ -77,7 +78,8 @@ keep the overlay that added /uart from being unloaded. Write `serial0 = &uart;` 
 An overlay or the base may have 1 MiB of text. Up to 1,000 overlays, with 4 MiB in all, may be
 loaded. Nodes go 32 deep, and names have up to 128 characters. Each change copies or rebuilds the
 tree, which takes about 0.2 s for 70,000 nodes. At the limits, a tree of 1,280,000 nodes took up to
-1.5 s for a command, and about 1.4 GB. A dump can be 60 MB, which the server holds until it's read.
+2 s for a command, and about 1.5 GB. A dump can be 60 MB, which the server holds until it's read. A
+replace takes up to about three times as long as an unload, however many overlays it would break.
 
 ## Replacing an overlay
 
@@ -97,13 +99,14 @@ it would now add a node or a label where it used to find another's. The reply na
 ## What's proved and what's tested
 
 The proofs start from an overlay that has been parsed. src/history.stet says what one means: which
-nodes, labels and values it adds, what it references, and when it has to be refused. The proofs are
-against that, so read it to judge them.
+nodes, labels and values it adds, what it references, when it has to be refused, and when a replace
+breaks it. The proofs are against that, so read it to judge them.
 
 Proved:
-- After every load and unload, the live tree is exactly what applying the loaded overlays to the
-  base, in the order they were loaded, would give. It has all the nodes and labels that they and the
-  base add, and no others, and each property has the latest value that was set.
+- After every load, replace and unload, the live tree is exactly what applying the loaded overlays to
+  the base, in their order, would give. It has all the nodes and labels that they and the base add,
+  and no others, and each property has the latest value that was set. The references that block an
+  unload are just what those loads would give, too.
 - Every reference in the live tree is to a label that exists, and every label is on a node that
   exists. No two nodes share a label, and no two loaded overlays share a name.
 - A load is accepted just when there's room, its name is free, its targets and the labels in its
@@ -112,22 +115,28 @@ Proved:
   reply names just those overlays, once each and oldest first.
 - After any other unload, the remaining overlays still load, and each lands on the same nodes as
   before.
-- A load or an unload that's answered with `ok` has been made, and the base is still the same. No
-  other request changes anything, whether it was refused, only looked, or was stopped partway.
-- Working out a load or an unload can't panic. It can still run out of memory or stack, and the
-  request is then stopped, with an error in place of the answer above.
+- A replace is accepted just when its name is loaded, and the new text fits, loads in its place and
+  breaks no later overlay. It changes that overlay's text, and no other's, and keeps their order.
+- If the new text fits and loads but breaks later overlays, the reply's first line names just those,
+  oldest first. Replacing an overlay by its own text is never refused.
+- A load, a replace or an unload that's answered with `ok` has been made, and the base is still the
+  same. No other request changes anything, whether it was refused, only looked, or was stopped partway.
+- Working out a load, a replace or an unload can't panic. It can still run out of memory or stack, and
+  the request is then stopped, with an error in place of the answer above.
 
 Only tested:
 - Parsing, reading the base, and the limits on an overlay's name and text.
-- The text of `dump`, `list` and `why`, including the order of a dump, and the reason that's given
-  for a refused load. The lookups behind `dump` and `why` are proved, but not how they're written
-  out. Whole replies are compared with a plain model's over random sessions (src/model.tests).
+- The text of `dump`, `list`, `show` and `why`, including the order of a dump, and the reasons that are
+  given for a refused load or replace, or for each broken overlay. The lookups behind `dump` and `why`
+  are proved, but not how they're written out. Whole replies are compared with a plain model's over
+  random sessions (src/model.tests).
 - That requests are taken one at a time, and each reply goes to the shell that asked. Several shells
   that work at once are checked against the same model (src/main.tests).
 - That a shell which sends many commands at once gets each reply when it's ready.
 - The log, timeouts and shutdown.
 - The largest inputs and running out of memory, on the built server (test/largest.py).
-  slow/largest.sh adds trees with many more nodes. src/owner.tests stops a request with a panic.
+  slow/largest.sh adds trees with many more nodes, and times a replace against an unload.
+  src/owner.tests stops a request with a panic.
 
 ## The code
 
@@ -135,8 +144,9 @@ Only tested:
 |-|-|
 | main.stet, talk.stet, protocol.stet | start the server, and read requests from each connection |
 | owner.stet | the one task that holds the board and answers requests in order |
-| board.stet | the loaded overlays, and the rules for loading and unloading |
+| board.stet | the loaded overlays, and the rules for loading, replacing and unloading |
 | tree.stet, dump.stet | the tree, how an overlay is applied to it, and how it's printed |
+| tree_reapply.stet | how a replace tries each later overlay, and takes a broken one out again |
 | overlay.stet, value.stet, names.stet | the source language |
 | history.stet | what overlays mean, for the proofs; none of it runs |
-| tree_terms.stet, history_lemmas.stet, board_lemmas.stet | the proofs' terms and lemmas |
+| tree_terms.stet, history_lemmas.stet, reapply_lemmas.stet, board_lemmas.stet | the proofs' terms and lemmas |

@@ -1,6 +1,7 @@
 // board-tree --listen HOST:PORT [--base FILE]
 //
-// Holds one board's live tree, while clients load and unload overlays. README.md has the protocol.
+// Holds one board's live tree, while clients load, replace and unload overlays. README.md has the
+// protocol.
 
 import cli
 import io
