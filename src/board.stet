@@ -11,7 +11,7 @@ import ./tree { Conflict, Tree }
 pub const max_overlays = 1000
 pub const max_total_size = 4 << 20
 
-pub data Loaded { name: Text, source: Frozen<Text>, contents: Frozen<Overlay> }
+pub data Loaded { name: Text, contents: Frozen<Overlay> }
 
 // The large parts are frozen, so a Board is cheap to copy.
 pub type Board {
@@ -29,7 +29,7 @@ pub type Board {
   claim has_layers(@live.value, @base.value, @overlays)
 
   claim @overlays.size <= max_overlays
-  claim @overlays.sum(each => each.source.size) <= max_total_size
+  claim @overlays.sum(each => each.contents.source.size) <= max_total_size
 
 spec fn history_of(base: [Step], overlays: [Loaded]) -> [Step] {
   last = overlays.last() else return base
@@ -106,7 +106,8 @@ pub fn Board.new(take tree: Tree) -> Board {
 // An overlay is accepted if there's room, its name is free, and each of its steps is allowed.
 pub spec fn Board.accepts(self, added: Loaded) -> Bool {
   @overlays.size < max_overlays
-    and @overlays.sum(each => each.source.size) + added.source.size <= max_total_size
+    and @overlays.sum(each => each.contents.source.size) + added.contents.source.size
+      <= max_total_size
     and not @base.has_layer(added.name)
     and (every each in @overlays { each.name != added.name })
     and is_allowed(@live.history + steps_of(@live.history, added.name, added.contents.value))
@@ -122,7 +123,7 @@ pub fn Board.load(edit self, take added: Loaded) fails LoadRefusal {
   claim succeeds == (old self).accepts(added)
 
   if @overlays.size >= max_overlays { fail LoadRefusal.too_many }
-  if @total_size() + added.source.size > max_total_size { fail LoadRefusal.too_large }
+  if @total_size() + added.contents.source.size > max_total_size { fail LoadRefusal.too_large }
 
   draft = copy @live.value  // A conflict can turn up halfway through.
   grown = draft.with_overlay(added.name, added.contents.value) catch e {
@@ -169,7 +170,9 @@ spec fn Board.history_with(self, position: Int, changed: Loaded) -> [Step] {
 // The new text fits within the limit, and loads after the base and the earlier overlays.
 pub spec fn Board.has_place_for(self, position: Int, changed: Loaded) -> Bool {
   @overlays.get(position) is some(current)
-    and @overlays.sum(each => each.source.size) - current.source.size + changed.source.size
+    and @overlays.sum(each => each.contents.source.size)
+        - current.contents.source.size
+        + changed.contents.source.size
       <= max_total_size
     and is_allowed(@history_with(position, changed))
 }
@@ -224,7 +227,8 @@ pub fn Board.replace(edit self, take changed: Loaded) fails ReplaceRefusal {
   }
 
   position = @position_of(changed.name) else fail ReplaceRefusal.not_loaded
-  if @total_size() - @overlays[position].source.size + changed.source.size > max_total_size {
+  if @total_size() - @overlays[position].contents.source.size + changed.contents.source.size
+      > max_total_size {
     fail ReplaceRefusal.would_not_load(:too_large)
   }
 
@@ -265,7 +269,7 @@ pub fn Board.replace(edit self, take changed: Loaded) fails ReplaceRefusal {
 fn Board.total_size(self) -> Int {
   claim never panics
 
-  @overlays.sum(each => each.source.size)
+  @overlays.sum(each => each.contents.source.size)
 }
 
 pub fn Board.position_of(self, name: Str) -> Size? {

@@ -1,7 +1,7 @@
 import ./helpers { flat_dump }
 
 fn parsed(name: Str, source: Str) -> Loaded {
-  Loaded { name, source: Frozen.of(source), contents: Frozen.of(overlay.parse(source)) }
+  Loaded { name, contents: Frozen.of(overlay.parse(source)) }
 }
 
 fn Board.load_source(edit self, name: Str, source: Str) { @load(parsed(name, source)) }

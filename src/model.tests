@@ -306,7 +306,7 @@ pub fn Step.command(self) -> Text {
 fn parsed(name: OverlayName, edits: [Edit]) -> Loaded {
   source = source_of(edits) + "\n"
   contents = Frozen.of(overlay.parse(source))
-  Loaded { name: name.name, source: Frozen.of(source), contents }
+  Loaded { name: name.name, contents }
 }
 
 fn Step.request(self) -> Request {

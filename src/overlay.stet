@@ -13,7 +13,7 @@ pub const max_source_size = 1 << 20
 // How far below the root a node may be.
 pub const max_node_depth = 32
 
-pub data Overlay { fragments: List<Fragment> }
+pub data Overlay { source: Text, fragments: List<Fragment> }
 
 // What an overlay does to one node that already exists, and below it.
 pub data Fragment { target: Target, block: Block }
@@ -43,7 +43,7 @@ pub fn parse(text: Str) -> Overlay fails scan.ParseError {
     fragments.push(Fragment { target, block })
   }
 
-  Overlay { fragments }
+  Overlay { source: text, fragments }
 }
 
 // Reads a target as a command gives it, which is `&label` or `/a/path`.

@@ -176,7 +176,7 @@ fn explain(current: Board, name: Str) -> Text {
 
 fn show(current: Board, name: Str) -> Text {
   position = current.position_of(name) else return protocol.trouble(UnloadRefusal.not_loaded.text())
-  protocol.ok(current.overlays[position].source.value)
+  protocol.ok(current.overlays[position].contents.source)
 }
 
 fn dump_subtree(current: Board, target: Target) -> Text {

@@ -5,7 +5,7 @@ import ./overlay
 import ./tree { Tree }
 
 fn parsed(name: Str, source: Str) -> Loaded {
-  Loaded { name, source: Frozen.of(source), contents: Frozen.of(overlay.parse(source)) }
+  Loaded { name, contents: Frozen.of(overlay.parse(source)) }
 }
 
 // A change is logged just after it's made, so a panic there stops a request at its worst moment.

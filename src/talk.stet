@@ -71,9 +71,7 @@ fn submit_text(edit connection: listener.Connection, command: TextCommand, name:
   source = bytes.utf8() else return refuse_text(command, name, "the overlay isn't UTF-8")
 
   // A parsed overlay can take dozens of times the memory of its text.
-  parsed = tasks.isolated(() => {
-    Loaded { name, source: Frozen.of(source), contents: Frozen.of(overlay.parse(source)) }
-  }) catch e {
+  contents = tasks.isolated(() => Frozen.of(overlay.parse(source))) catch e {
     return match e {
       scan.ParseError(mistake) => refuse_text(
         command,
@@ -85,8 +83,8 @@ fn submit_text(edit connection: listener.Connection, command: TextCommand, name:
   }
 
   ask_owner(match command {
-    :load => :load(parsed)
-    :replace => :replace(parsed)
+    :load => :load(Loaded { name, contents })
+    :replace => :replace(Loaded { name, contents })
   })
 }
 
