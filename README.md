@@ -78,7 +78,7 @@ keep the overlay that added /uart from being unloaded. Write `serial0 = &uart;` 
 An overlay or the base may have 1 MiB of text. Up to 1,000 overlays, with 4 MiB in all, may be
 loaded. Nodes go 32 deep, and names have up to 128 characters. Each change copies or rebuilds the
 tree, which takes about 0.2 s for 70,000 nodes. At the limits, a tree of 1,280,000 nodes took up to
-2 s for a command, and about 1.5 GB. A dump can be 60 MB, which the server holds until it's read. A
+2.6 s for a command, and about 1.5 GB. A dump can be 60 MB, which the server holds until it's read. A
 replace takes up to about three times as long as an unload, however many overlays it would break.
 
 ## Replacing an overlay
