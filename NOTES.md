@@ -1,18 +1,17 @@
 # Notes
 
 ## Open questions about the spec
-- **If a later overlay would lose both the label and the node in `cam: camera@10 { };`, which is the
-  first place in its text?** For now it's the label, which is written first. So the reason is
-  `there is no label cam`.
-- **Should `show` escape a control character in a comment?** A string can't hold one, since dumps go to
-  other people's terminals. For now `show` gives comments just as they were sent.
+- **Is a text "otherwise well formed" if an escape character stands between two of its words?** That
+  was already a syntax error, such as `expected a property, a node or }`. For now the reason is
+  `remove this control character` whenever the text would be well formed with a tab in place of each
+  such character. Any other text keeps the reason that it had.
 
 ## Rules that must always hold
 1. I can't unload an overlay while a later one references its labels or nodes, and otherwise I can.
 2. When my unload is refused, I'm told exactly which later overlays are in the way.
 3. After an unload, the tree is just what loading the remaining overlays, in their original order,
    would give.
-4. Every reference in the live tree resolves to a label that exists.
+4. Every reference in the live tree resolves to a label or a node that exists.
 5. No two nodes share a label.
 6. A load, an unload or a replace that's refused changes nothing, not even what `show` gives.
 7. However many shells are at work, I never see or build on half of an overlay, or on the board
@@ -21,6 +20,8 @@
    order, with the new text for the old, would give.
 9. My replace is accepted exactly when the new text fits, loads in its place and breaks no later
    overlay. A refusal over later overlays names exactly the broken ones.
+10. An overlay that points at a node by its path loads, and the dump shows the path as I wrote it.
+11. Apart from a line feed or a tab, `show` never sends me a character that a string can't hold.
 
 ## Other rules
 - An overlay belongs to the board, and stays loaded when its shell disconnects. One whose closing `.`
@@ -30,17 +31,21 @@
   can't share one.
 - A property has the value from the latest loaded overlay that sets it. A reference in a value that's
   been replaced still has to resolve and still blocks an unload, since that value can come back.
-- A value may refer to a label that's further down in the same overlay, but a fragment's target has
-  to exist by that point.
+- A value may refer to a label or a node that's further down in the same overlay, but a fragment's
+  target has to exist by that point.
+- A path in a value references each node on it, as a fragment's does, but none of their labels. So it
+  blocks an unload, and a replace that takes the node away breaks the overlay.
 - Repeating a label on the node that already has it is allowed, and references that label.
 - Setting a property that an earlier overlay set isn't a reference to that overlay.
 - A refused unload names only the overlays that reference this one directly.
 - A refusal over a label gives the label and its node, and not the overlay that added it.
 - `why` speaks of the present, and not of a past refusal. It spells out five references for each
   overlay, and counts the rest.
-- A replace is refused for the first of these: the text's own size, its encoding or syntax, an unknown
-  name, the board's size, not loading in its place, and breaking later overlays. A name that no
-  overlay could have is just an unknown one.
+- A replace is refused for the first of these: the text's own size, its encoding, its syntax, a
+  control character, an unknown name, the board's size, not loading in its place, and breaking later
+  overlays. A name that no overlay could have is just an unknown one.
+- If a later overlay would lose both the label and the node in `cam: camera@10 { };`, the reason names
+  the label.
 - The log has the first line of a refusal. For a replace, that names every broken overlay.
 - Shells have no shares, so one may fill the board.
 - A dump lists labels, properties and children in the order they were first added, and prints cells
