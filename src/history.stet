@@ -4,7 +4,8 @@
 // of each loaded overlay, and it decides all that's in the tree.
 part history_lemmas, reapply_lemmas
 
-import ./overlay { Block, Child, Fragment, Overlay, Property, Target, max_node_depth }
+import ./overlay { Block, Child, Fragment, Overlay, Property }
+import ./target { Target, max_node_depth }
 import ./value { Value }
 
 pub spec type NodePath = root | child(parent: NodePath, name: Text)

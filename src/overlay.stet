@@ -6,20 +6,15 @@
 //     };
 import scan { Scanner }
 import ./names { name_bytes }
+import ./target { Target, max_node_depth, parse_reference }
 import ./value { Value }
 
 pub const max_source_size = 1 << 20
-
-// How far below the root a node may be.
-pub const max_node_depth = 32
 
 pub data Overlay { source: Text, fragments: List<Fragment> }
 
 // What an overlay does to one node that already exists, and below it.
 pub data Fragment { target: Target, block: Block }
-
-// A path lists the names on the way down from the root, so the root's is empty.
-pub type Target = label(Text) | path(List<Text>)
 
 // The labels before a node's braces, and what's between them.
 pub data Block {
@@ -46,45 +41,9 @@ pub fn parse(text: Str) -> Overlay fails scan.ParseError {
   Overlay { source: text, fragments }
 }
 
-// Reads a target as a command gives it, which is `&label` or `/a/path`.
-pub fn parse_target(word: Str) -> Target? {
-  if word.strip_prefix("&") is some(label) {
-    return if names.is_label(label) { :label(label) } else { none }
-  }
-
-  parse_path(word)
-}
-
-pub fn Target.text(self) -> Text {
-  match self {
-    :label(label) => "&{label}"
-    :path(steps) => "/{steps.join("/")}"
-  }
-}
-
-fn parse_path(text: Str) -> Target? {
-  below_root = try text.strip_prefix("/")
-  if below_root.is_empty() { return :path([]) }
-
-  var steps = List<Text>()
-  for step in below_root.split('/') {
-    if not names.is_name(step) or steps.size == max_node_depth { return none }
-    steps.push(step)
-  }
-
-  :path(steps)
-}
-
 fn parse_fragment_target(edit input: Scanner) -> Target {
   reject_unsupported(edit input)
-  if input.eat_token("&\{") {
-    start = input.offset()
-    target = parse_path(input.eat_until('}')) else fail input.error_at(start, "expected a path")
-    input.expect_token("}")
-    return target
-  }
-
-  if input.eat_token("&") { return :label(names.parse_label(edit input)) }
+  if input.eat_token("&") { return parse_reference(edit input) }
   if input.eat_token("/") { return :path([]) }
   fail input.error("expected /, &label or &\{/path}")
 }

@@ -71,13 +71,6 @@ test "names and nesting have limits" {
   expect complaint("&\{{"/a".repeat(33)}} \{ };") == "1:3 expected a path"
 }
 
-test "a command's target is a label or a path" {
-  expect parse_target("&uart0") == :label("uart0")
-  expect parse_target("/") == :path([])
-  expect parse_target("/soc/uart@0") == :path(["soc", "uart@0"])
-  expect parse_target(each("", "&", "soc", "/soc/", "//", "&a/b")) is none
-}
-
 const tokens: List<Text> = [
   "/",
   "&",

@@ -5,8 +5,8 @@ import tasks
 import server/mailbox
 import ./board { Board, Loaded, UnloadRefusal }
 import ./dump
-import ./overlay { Target }
 import ./protocol { Request, TextCommand }
+import ./target { Target }
 
 // How many of one overlay's references `why` spells out.
 const max_listed_references = 5

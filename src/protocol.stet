@@ -1,6 +1,6 @@
 // What clients ask, and the form of the replies.
 import ./board { Loaded }
-import ./overlay { Target }
+import ./target { Target }
 
 pub type Request =
   | load(Loaded)

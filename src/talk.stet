@@ -9,6 +9,7 @@ import ./names
 import ./overlay { max_source_size }
 import ./owner { Requests, refuse_text }
 import ./protocol { Request, TextCommand }
+import ./target { parse_word }
 
 const max_command_size = 8192
 
@@ -40,7 +41,7 @@ pub fn handle_connection(edit connection: listener.Connection) {
       ["show", name] => ask_owner(:show(name))
       ["list"] => ask_owner(:list)
       ["dump"] => ask_owner(:dump(:path([])))
-      ["dump", word] => match overlay.parse_target(word) {
+      ["dump", word] => match parse_word(word) {
         some(target) => ask_owner(:dump(target))
         none => protocol.trouble("expected a /path or a &label")
       }

@@ -5,7 +5,8 @@ import idmap { Groups, Id, ManyToMany, NamedIdMap }
 import ./history {
   NodePath, Step, Thing, exists, holder_of, is_allowed, maker_of, start_of, uses, value_of,
 }
-import ./overlay { Block, Child, Fragment, Overlay, Property, Target, max_node_depth }
+import ./overlay { Block, Child, Fragment, Overlay, Property }
+import ./target { Target, max_node_depth }
 import ./value { Value }
 
 pub type Node {
