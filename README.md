@@ -49,7 +49,7 @@ The second call prints a reply for each command, and one for `quit`:
 | `why NAME` | Lists the references that now stand in the way of unloading it, if any |
 | `show NAME` | Prints its lines as they were sent, each ended by a plain line feed |
 | `list` | Lists the loaded overlays, oldest first |
-| `dump`, `dump /a/path`, `dump &label` | Prints the tree or a subtree as source |
+| `dump`, `dump /a/path`, `dump &{/a/path}`, `dump &label` | Prints the tree or a subtree as source |
 | `quit` | Closes the connection |
 
 A reply starts with `ok`, `refused: REASON` or `error: REASON`, and ends with a line with just a `.`.

@@ -50,6 +50,15 @@ test "a subtree is dumped by its path or its label" with scenarios {
   })
 }
 
+test "a subtree is dumped by a path that's pasted from a dump" with scenarios {
+  with_server(() => {
+    expect send("a", "dump &\{/soc/i2c@2000}\n") == send("a", "dump /soc/i2c@2000\n")
+    expect send("a", "dump &\{/}\n") == send("a", "dump\n")
+    expect send("a", "dump &\{/nope}\n") == "error: there is no node /nope\n.\n"
+    expect send("a", "dump &\{/soc\n") == "error: expected a /path or a &label\n.\n"
+  })
+}
+
 test "a base tree that breaks a rule stops the server from starting" with scenarios {
   (source, reason) = each(
     (`/ { p = <&gone>; };`, "there is no label gone"),

@@ -15,8 +15,9 @@ pub fn Target.text(self) -> Text {
   }
 }
 
-// Reads a target as a command gives it, which is `&label` or `/a/path`.
+// Reads a target as a command gives it, which is `&label`, `/a/path` or `&{/a/path}`.
 pub fn parse_word(word: Str) -> Target? {
+  if word.strip_prefix("&\{") is some(rest) { return parse_path(try rest.strip_suffix("}")) }
   if word.strip_prefix("&") is some(label) {
     return if names.is_label(label) { :label(label) } else { none }
   }
