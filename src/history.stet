@@ -22,7 +22,7 @@ pub spec data Step { by: Text, action: Action }
 
 // From text to steps.
 
-// Nodes and labels come first, since a value may refer to a label that's further down.
+// Nodes and labels come first, since a value may refer to what's further down.
 pub spec fn steps_of(history: [Step], by: Str, overlay: Overlay) -> [Step] {
   claim are_by(result, by)
 
@@ -97,7 +97,7 @@ pub spec fn child_steps(by: Str, path: NodePath, children: [Child]) -> [Step] {
   })
 }
 
-// The second pass needs each label that a value has, and then sets the value.
+// The second pass needs each label and path that a value has, and then sets the value.
 pub spec fn property_steps(by: Str, path: NodePath, block: Block) -> [Step] {
   settings(by, path, block.properties) + child_settings(by, path, block.children)
 }
@@ -111,12 +111,12 @@ pub spec fn child_settings(by: Str, path: NodePath, children: [Child]) -> [Step]
 }
 
 pub spec fn setting_steps(by: Str, path: NodePath, property: Property) -> [Step] {
-  citations(by, property.value.label_list())
+  citations(by, property.value.target_list())
     + [Step { by, action: :set(path, property.name, property.value) }]
 }
 
-pub spec fn citations(by: Str, labels: [Text]) -> [Step] {
-  labels.map(label => Step { by, action: :need(:label(label)) })
+pub spec fn citations(by: Str, targets: [Target]) -> [Step] {
+  targets.flat_map(target => target_steps(by, target))
 }
 
 // Which steps are allowed.

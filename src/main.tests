@@ -62,6 +62,7 @@ test "a subtree is dumped by a path that's pasted from a dump" with scenarios {
 test "a base tree that breaks a rule stops the server from starting" with scenarios {
   (source, reason) = each(
     (`/ { p = <&gone>; };`, "there is no label gone"),
+    (`/ { aliases { serial0 = &{/uart}; }; };`, "there is no node /uart"),
     (`/ { a: x { }; a: y { }; };`, "the label a is already on /x"),
     (`/ {`, "expected a property"),
   )
@@ -126,6 +127,9 @@ test "a refused load says why, is logged, and changes nothing" with scenarios {
     (".", "", "that isn't a valid name for an overlay"),
     ("b", `/ { n { }; p = <&gone>; };`, "there is no label gone"),
     ("b", `/ { n { }; }; &gone { };`, "there is no node &gone"),
+    ("typo", `/ { fan { p = <&{/soc/gpio@100/bank}>; }; };`, "there is no node /soc/gpio@100/bank"),
+    ("b", `/ { p = <&{soc}>; };`, "line 1, column 12: expected a path"),
+    ("b", `/ { p = &{/soc/}; };`, "line 1, column 11: expected a path"),
     ("b", `/ { temp: n { }; };`, "the label temp is already on /soc/i2c@2000/sensor@48"),
     ("b", "/ \{\n= };", "line 2, column 1: expected a property, a node or }"),
   )
@@ -412,6 +416,83 @@ test "shells that race a replace meet the old text or the new, and nothing betwe
     }
 
     expect replies[2] == before or replies[2] == send("a", "dump\n")
+  })
+}
+
+test "a path among cells is dumped as it was written, though its node has a label" with scenarios {
+  source = `&i2c0 { sensor@48 { interrupt-parent = <&{/soc/gpio@1000}>; `
+    + `alert-gpios = <&gpio0 17 0 &{/soc/gpio@1000} 18 0>; }; };`
+  with_server(() => {
+    untouched = send("a", "dump\n")
+    expect load("a", "temp", source) == ok
+    expect send("a", "dump /soc/i2c@2000/sensor@48\n").lines() == [
+      "ok",
+      "sensor@48 \{",
+      "\t" + `interrupt-parent = <&{/soc/gpio@1000}>;`,
+      "\t" + `alert-gpios = <&gpio0 0x11 0x0 &{/soc/gpio@1000} 0x12 0x0>;`,
+      "};",
+      ".",
+    ]
+    expect send("a", "unload temp\ndump\n") == ok + untouched
+  })
+}
+
+test "a path may be a part by itself, and lead to the root or a node further down" with scenarios {
+  source = `/ { chosen { stdout-path = &{/soc/uart@3000}; top = "a", &{/}, <&{/}>; }; }; `
+    + `&{/soc} { uart@3000 { }; };`
+  with_server(() => {
+    expect load("a", "console", source) == ok
+    expect send("a", "dump /chosen\n").lines() == [
+      "ok",
+      "chosen \{",
+      "\t" + `stdout-path = &{/soc/uart@3000};`,
+      "\t" + `top = "a", &{/}, <&{/}>;`,
+      "};",
+      ".",
+    ]
+  })
+}
+
+test "a path in a string needn't lead anywhere" with scenarios {
+  with_server(() => {
+    expect load("a", "typo", `/ { fan { p = "/soc/gpio@100/bank"; }; };`) == ok
+  })
+}
+
+test "the base may point at a node by its path" with scenarios {
+  scenarios.run(
+    main,
+    settings: ["--listen", "127.0.0.1:8090", "--base", "board.dts"],
+    files: [("board.dts", `/ { aliases { serial0 = &{/uart}; }; uart { }; };`.bytes)],
+    () => {
+      expect flat(send("a", "dump /aliases\n")) == `ok aliases { serial0 = &{/uart}; }; .`
+    },
+  )
+}
+
+test "a replace may put a path in place of a label" with scenarios {
+  with_server(() => {
+    expect load("a", "bus", `/ { bus = <&i2c0>; };`) == ok
+    expect replace_with("a", "bus", `/ { bus = <&{/soc/i2c@2000}>; };`) == ok
+    expect send("a", "dump\n").contains(`bus = <&{/soc/i2c@2000}>;`)
+  })
+}
+
+test "a path in a value keeps its nodes from going, even while it's hidden" with scenarios {
+  endpoint = "/soc/i2c@2000/camera@10/port/endpoint"
+  with_camera(() => {
+    expect send("a", "unload tune\n") == ok
+    expect load("a", "csi", "/ \{ remote = <&\{{endpoint}}>; };") == ok
+    expect load("a", "hide", each("", `/ { remote; };`)) == ok
+    expect send("a", "unload isp\n") == "refused: it's referenced by csi\n.\n"
+    expect send("a", "unload cam\n") == "refused: it's referenced by isp, csi\n.\n"
+    expect send("a", "why isp\n") == "ok\ncsi references node {endpoint}\n.\n"
+    expect replace_with("a", "cam", moved_camera)
+      == "refused: it would break csi\ncsi: there is no node {endpoint}\n.\n"
+
+    // It doesn't need the node's label.
+    expect replace_with("a", "isp", `&cam { port { endpoint { }; }; };`) == ok
+    expect send("a", "unload csi\nunload isp\nunload cam\n") == ok.repeat(3)
   })
 }
 

@@ -55,11 +55,11 @@ pub proof fn labels_were_added(history: [Step], by: Str, path: NodePath, block: 
   claim every label in block.labels { exists(history, :label(label)) }
 }
 
-// The second pass is allowed just when each label in a value exists.
+// The second pass is allowed just when all that its values point at exists.
 
 pub spec fn resolves(history: [Step], block: Block) -> Bool {
   (every property in block.properties {
-    every label in property.value.label_list() { exists(history, :label(label)) }
+    every target in property.value.target_list() { exists(history, named_by(target)) }
   }) and every child in block.children { resolves(history, child.block) }
 }
 
@@ -86,33 +86,33 @@ proof fn order_is_ignored(history: [Step], steps: [Step]) {
   }
 }
 
-proof fn setting_needs_labels(history: [Step], by: Str, path: NodePath, property: Property) {
+proof fn setting_needs_targets(history: [Step], by: Str, path: NodePath, property: Property) {
   claim adds_nothing(setting_steps(by, path, property))
   claim permits_all(history, setting_steps(by, path, property))
-    == every label in property.value.label_list() { exists(history, :label(label)) }
+    == every target in property.value.target_list() { exists(history, named_by(target)) }
 }
 
-proof fn block_needs_labels(history: [Step], by: Str, path: NodePath, block: Block) {
+proof fn block_needs_targets(history: [Step], by: Str, path: NodePath, block: Block) {
   claim adds_nothing(property_steps(by, path, block))
   claim permits_all(history, property_steps(by, path, block)) == resolves(history, block)
 
   prove every property in block.properties {
     adds_nothing(setting_steps(by, path, property))
       and permits_all(history, setting_steps(by, path, property))
-        == every label in property.value.label_list() { exists(history, :label(label)) }
+        == every target in property.value.target_list() { exists(history, named_by(target)) }
   } by {
-    setting_needs_labels(history, by, path, property)
+    setting_needs_targets(history, by, path, property)
   }
 
   prove every child in block.children {
     below = property_steps(by, :child(path, child.name), child.block)
     adds_nothing(below) and permits_all(history, below) == resolves(history, child.block)
   } by {
-    block_needs_labels(history, by, :child(path, child.name), child.block)
+    block_needs_targets(history, by, :child(path, child.name), child.block)
   }
 }
 
-pub proof fn second_pass_needs_labels(history: [Step], by: Str, fragments: [Fragment]) {
+pub proof fn second_pass_needs_targets(history: [Step], by: Str, fragments: [Fragment]) {
   require is_allowed(history)
   claim is_allowed(history + second_pass(history, by, fragments))
     == every each in fragments { resolves(history, each.block) }
@@ -121,7 +121,7 @@ pub proof fn second_pass_needs_labels(history: [Step], by: Str, fragments: [Frag
     steps = property_steps(by, start_of(history, each.target), each.block)
     adds_nothing(steps) and permits_all(history, steps) == resolves(history, each.block)
   } by {
-    block_needs_labels(history, by, start_of(history, each.target), each.block)
+    block_needs_targets(history, by, start_of(history, each.target), each.block)
   }
 
   order_is_ignored(history, second_pass(history, by, fragments))

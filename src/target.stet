@@ -15,6 +15,11 @@ pub fn Target.text(self) -> Text {
   }
 }
 
+// The target as a value gives it.
+pub fn Target.reference_text(self) -> Text {
+  if self is :path(_) { "&\{{@text()}}" } else { @text() }
+}
+
 // Reads a target as a command gives it, which is `&label`, `/a/path` or `&{/a/path}`.
 pub fn parse_word(word: Str) -> Target? {
   if word.strip_prefix("&\{") is some(rest) { return parse_path(try rest.strip_suffix("}")) }

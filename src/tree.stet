@@ -62,12 +62,12 @@ pub type Tree {
     if @labels.find(name) is some(id) { @labels.get(id)?.name == name }
   }
 
-  // Every reference resolves to a label that exists.
+  // Every reference resolves to a label or a node that exists.
   claim every id: Id<Node> {
     if @nodes.get(id) is some(node) {
       every _, assigned in node.properties {
-        every label: Text {
-          if assigned.refers_to(label) { @labels.find(label) is not none }
+        every target: Target {
+          if assigned.refers_to(target) { exists(@history, history.named_by(target)) }
         }
       }
     }
@@ -113,6 +113,14 @@ pub Conflict is Shown {
       :too_deep => "nodes may be at most {max_node_depth} deep"
       :lost(what) => "there is no {what}"
     }
+  }
+}
+
+// The conflict for a reference in a value, when what it points at is missing.
+fn dangling(target: Target) -> Conflict {
+  match target {
+    :label(label) => :unresolved(label)
+    :path(_) => :no_such_target(target)
   }
 }
 
@@ -200,7 +208,7 @@ pub fn Tree.with_overlay(take self, name: Str, applied: Overlay) -> Tree fails C
   var tree = self
   layer = tree.layers.add(name, Layer {}) else fail Conflict.already_loaded
 
-  // Properties come last, since they may refer to a label that's further down in the overlay.
+  // Properties come last, since they may refer to what's further down in the overlay.
   targets = tree.add_all_nodes(layer, applied.fragments)
   tree.set_all_properties(layer, targets, applied.fragments)
   tree
@@ -430,13 +438,13 @@ fn Tree.set_property(edit self, layer: Id<Layer>, node: Id<Node>, property: Prop
   proved require @layers.has(layer) and @nodes.has(node)
   claim if succeeds { @took(old self, steps) } else { (old self).refuses(steps) }
 
-  referenced = property.value.labels()
-  for at, label in referenced {
-    invariant every done in referenced[..at] { @labels.find(done) is not none }
+  referenced = property.value.targets()
+  for at, target in referenced {
+    invariant every done in referenced[..at] { exists(@history, history.named_by(done)) }
     invariant @took(old self, history.citations(by, referenced[..at]))
 
-    prove @is_due([Step { by, action: :need(:label(label)) }], old self, steps)
-    if @use_label(layer, label) is none { fail Conflict.unresolved(label) }
+    prove @is_due(history.target_steps(by, target), old self, steps)
+    if @use_target(layer, target) is none { fail dangling(target) }
   }
 
   @nodes.at(node).properties[property.name] = property.value

@@ -30,6 +30,7 @@ test "a missing target or label is a conflict, even in a value that's then repla
   expect tree_of([base, `&{/soc/spi} { };`]) fails :no_such_target(_)
   expect tree_of([base, `/ { n { p = <1 &gone>; }; };`]) fails :unresolved("gone")
   expect tree_of([`/ { p = &gone; p; };`]) fails :unresolved("gone")
+  expect tree_of([`/ { p = &{/gone}; p; };`]) fails :no_such_target(_)
 }
 
 test "a node may have many labels, but a label has only one node" {
@@ -45,7 +46,7 @@ test "the depth limit holds however many overlays it takes to get there" {
 }
 
 test "a dump of the whole tree reads back as the same tree" {
-  tree = tree_of([base, `top: / { p = "a\"", <1 &i2c0>, [00 ff], &top; };`])
+  tree = tree_of([base, `top: / { p = "a\"", <1 &i2c0>, [00 ff], &top, <&{/soc}>, &{/}; };`])
   text = dump.subtree(tree, tree.root)
   again = tree_of([text])
   expect dump.subtree(again, again.root) == text
@@ -61,6 +62,9 @@ test "every way of naming a label or a node is a reference to it" {
     (`/ { p = <&i2c0>; };`, "label i2c0, node /soc/i2c@0"),
     (`/ { p = &i2c0; p; };`, "label i2c0, node /soc/i2c@0"),
     (`&{/soc/i2c@0} { };`, "node /soc, node /soc/i2c@0"),
+    (`/ { p = <&{/soc/i2c@0}>; };`, "node /soc, node /soc/i2c@0"),
+    (`/ { p = &{/soc}; p; };`, "node /soc"),
+    (`/ { p = &{/}, "/soc", &{/own}; own { }; };`, ""),
     (`/ { soc { spi { }; }; };`, "node /soc"),
     (`/ { soc { i2c0: i2c@0 { }; }; };`, "label i2c0, node /soc, node /soc/i2c@0"),
     (`/ { p = "&i2c0"; own: soc2 { q = &own; }; };`, ""),
@@ -99,6 +103,8 @@ test "an overlay that no longer loads is broken for the reason that a load would
     ("", `/ { own: n { p; }; }; &l { };`, "there is no node &l"),
     ("", `/ { p; n { q = &l; }; r = &m; };`, "there is no label m"),
     ("", `/ { a { }; }; / { p = &l; };`, "there is no label l"),
+    ("", `/ { p = <&{/a} &l>; };`, "there is no node /a"),
+    ("", `/ { p = <&l &{/a}>; };`, "there is no label l"),
     (`/ { l: b { }; };`, `/ { l: a { }; };`, "the label l is already on /b"),
     (deep[..], `&l { n { }; };`, "nodes may be at most 32 deep"),
   )

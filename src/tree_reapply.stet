@@ -23,7 +23,7 @@ pub fn Tree.reapply(edit self, name: Str, applied: Overlay, previous: Tree) fail
   // Every check comes before the first property is set, since that can't be undone.
   targets = {
     starts = @add_all_nodes(layer, applied.fragments)
-    proof history.second_pass_needs_labels(@history, name, applied.fragments)
+    proof history.second_pass_needs_targets(@history, name, applied.fragments)
     for fragment in applied.fragments { @check_values(fragment.block) }
     if @find_lost(name, applied, previous) is some(lost) { fail Conflict.lost(@describe(lost)) }
     starts
@@ -41,8 +41,8 @@ fn Tree.check_values(self, block: Block) fails Conflict {
   claim succeeds == history.resolves(@history, block)
 
   for property in block.properties {
-    for label in property.value.labels() {
-      if @labels.find(label) is none { fail Conflict.unresolved(label) }
+    for target in property.value.targets() {
+      if @find(target) is none { fail dangling(target) }
     }
   }
 

@@ -301,8 +301,8 @@ proof fn Tree.layer_is_removable(self, layer: Id<Layer>, earlier: Tree) {
   claim every id: Id<Node> {
     if @nodes.get(id) is some(node) {
       every _, assigned in node.properties {
-        every label: Text {
-          if assigned.refers_to(label) { exists(earlier.history, :label(label)) }
+        every target: Target {
+          if assigned.refers_to(target) { exists(earlier.history, history.named_by(target)) }
         }
       }
     }
@@ -315,9 +315,9 @@ proof fn Tree.layer_is_removable(self, layer: Id<Layer>, earlier: Tree) {
 proof fn Tree.values_resolve(self) {
   claim every path: NodePath {
     every name: Text {
-      every label: Text {
-        if value_of(@history, path, name) is some(value) and value.refers_to(label) {
-          exists(@history, :label(label))
+      every target: Target {
+        if value_of(@history, path, name) is some(value) and value.refers_to(target) {
+          exists(@history, history.named_by(target))
         }
       }
     }

@@ -1,61 +1,61 @@
 // A property's value, such as `"ti,tmp102"` or `<&gpio0 17 0>`, and how it's read and written.
 import codec
 import scan { Scanner }
-import ./names
+import ./target { Target, parse_reference }
 
-pub type Cell = number(u32) | reference(Text)
+pub type Cell = number(u32) | reference(Target)
 
 // A string is kept as it was written between its quotes, since the server never interprets it.
-pub type Part = string(Text) | cells(List<Cell>) | bytes(List<u8>) | reference(Text)
+pub type Part = string(Text) | cells(List<Cell>) | bytes(List<u8>) | reference(Target)
 
 // A flag, such as `wakeup-source;`, has no parts.
 pub data Value { parts: List<Part> }
 
-pub spec fn Value.refers_to(self, label: Str) -> Bool {
-  any part in @parts { part.refers_to(label) }
+pub spec fn Value.refers_to(self, target: Target) -> Bool {
+  any part in @parts { part.refers_to(target) }
 }
 
-spec fn Part.refers_to(self, label: Str) -> Bool {
+spec fn Part.refers_to(self, target: Target) -> Bool {
   match self {
-    :reference(name) => name == label
-    :cells(cells) => any cell in cells { cell is :reference(name) and name == label }
+    :reference(named) => named == target
+    :cells(cells) => any cell in cells { cell is :reference(named) and named == target }
     :string(_) | :bytes(_) => false
   }
 }
 
-// Each `&label` in the value, in the order they're written.
-pub spec fn Value.label_list(self) -> [Text] {
-  claim every label: Text { result.has(label) == @refers_to(label) }
+// Each `&label` and `&{/a/path}` in the value, in the order they're written.
+pub spec fn Value.target_list(self) -> [Target] {
+  claim every target: Target { result.has(target) == @refers_to(target) }
 
-  @parts.flat_map(part => part.label_list())
+  @parts.flat_map(part => part.target_list())
 }
 
-spec fn Part.label_list(self) -> [Text] {
+spec fn Part.target_list(self) -> [Target] {
   match self {
-    :reference(label) => [label]
-    :cells(cells) => cells.flat_map(cell => if cell is :reference(label) { [label] } else { [] })
+    :reference(target) => [target]
+    :cells(cells) => cells.flat_map(cell => if cell is :reference(target) { [target] } else { [] })
     :string(_) | :bytes(_) => []
   }
 }
 
-// Returns the labels that the value refers to.
-pub fn Value.labels(self) -> List<Text> {
-  claim result == @label_list()
+// Returns the labels and paths that the value refers to.
+pub fn Value.targets(self) -> List<Target> {
+  claim result == @target_list()
 
-  var labels = List<Text>()
+  var targets = List<Target>()
   for part in @parts {
     match part {
-      :reference(label) => labels.push(label)
+      :reference(target) => targets.push(target)
       :cells(cells) => {
         for cell in cells {
-          if cell is :reference(label) { labels.push(label) }
+          if cell is :reference(target) { targets.push(target) }
         }
       }
       :string(_) | :bytes(_) => {}
     }
   }
 
-  labels
+  targets
 }
 
 pub fn Value.text(self) -> Text { @parts.map(part => part.text()).join(", ") }
@@ -65,14 +65,14 @@ fn Part.text(self) -> Text {
     :string(text) => "\"{text}\""
     :cells(cells) => "<{cells.map(cell => cell.text()).join(" ")}>"
     :bytes(bytes) => "[{bytes.map(byte => Int(byte).hex(2)).join(" ")}]"
-    :reference(label) => "&{label}"
+    :reference(target) => target.reference_text()
   }
 }
 
 fn Cell.text(self) -> Text {
   match self {
     :number(number) => "0x{Int(number).hex(1)}"
-    :reference(label) => "&{label}"
+    :reference(target) => target.reference_text()
   }
 }
 
@@ -87,7 +87,7 @@ fn parse_part(edit input: Scanner) -> Part {
   if input.eat_token("\"") { return :string(parse_string(edit input)) }
   if input.eat_token("<") { return :cells(parse_cells(edit input)) }
   if input.eat_token("[") { return :bytes(parse_bytes(edit input)) }
-  if input.eat_token("&") { return :reference(names.parse_label(edit input)) }
+  if input.eat_token("&") { return :reference(parse_reference(edit input)) }
   fail input.error("expected a \"string\", <cells>, [bytes] or a &label")
 }
 
@@ -115,7 +115,7 @@ fn parse_cells(edit input: Scanner) -> List<Cell> {
   var cells = List<Cell>()
   while not input.eat_token(">") {
     if input.eat("&") {
-      cells.push(:reference(names.parse_label(edit input)))
+      cells.push(:reference(parse_reference(edit input)))
       continue
     }
 
