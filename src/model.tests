@@ -17,8 +17,8 @@ pub type PropertyName = p | q
 pub type NodeNames = List<NodeName> where it.size <= 32
 pub type Start = label(LabelName) | path(NodeNames)
 
-// A `quoted` label is only a string, and refers to nothing.
-pub type Piece = number(u8) | cells(List<LabelName>) | bare(LabelName) | quoted(LabelName)
+// A `quoted` label or path is only a string, and refers to nothing.
+pub type Piece = number(u8) | cells(List<Start>) | bare(Start) | quoted(Start)
 
 pub data Setting { key: PropertyName, pieces: List<Piece> }
 pub data Body { labels: List<LabelName>, settings: List<Setting>, children: List<(NodeName, Body)> }
@@ -40,12 +40,16 @@ fn Start.text(self) -> Text {
   }
 }
 
+fn Start.in_value(self) -> Text {
+  if self is :label(_) { @text() } else { "&\{" + @text() + "}" }
+}
+
 fn Piece.text(self) -> Text {
   match self {
     :number(number) => "<0x{Int(number).to_radix(16, 1)}>"
-    :cells(labels) => "<0x7{labels.map(label => " &{label}").join("")}>"
-    :bare(label) => "&{label}"
-    :quoted(label) => "\"&{label}\""
+    :cells(starts) => "<0x7{starts.map(start => " {start.in_value()}").join("")}>"
+    :bare(start) => start.in_value()
+    :quoted(start) => "\"{start.in_value()}\""
   }
 }
 
@@ -152,15 +156,16 @@ fn ModelTree.apply(edit self, user: Str, edits: [Edit]) {
 
   for (path, setting) in settings {
     for piece in setting.pieces {
-      labels: List<LabelName> = match piece {
-        :cells(labels) => labels
-        :bare(label) => [label]
+      starts: List<Start> = match piece {
+        :cells(starts) => starts
+        :bare(start) => [start]
         :number(_) | :quoted(_) => []
       }
 
-      for label in labels {
-        if @visit_label(user, label) is none {
-          fail Refusal { reason: "there is no label {label}" }
+      for start in starts {
+        if @visit_start(user, start) is none {
+          what = if start is :label(label) { "label {label}" } else { "node {start.text()}" }
+          fail Refusal { reason: "there is no {what}" }
         }
       }
     }
@@ -363,13 +368,19 @@ fn random_start(edit rng: random.Rng) -> Start {
   :path(List.filled_by(depth, _ => pick(edit rng, NodeName.all)))
 }
 
+fn random_reference(edit rng: random.Rng) -> Start {
+  if rng.below(2) == 0 { return :label(pick(edit rng, LabelName.all)) }
+  depth = pick(edit rng, [0, 1, 1, 2, 3])
+  :path(List.filled_by(depth, _ => pick(edit rng, NodeName.all)))
+}
+
 fn random_piece(edit rng: random.Rng) -> Piece {
-  label = pick(edit rng, LabelName.all)
+  reference = random_reference(edit rng)
   count = rng.below(3)
   match rng.below(8) {
-    0 => :cells(random_labels(edit rng, count))
-    1 => :bare(label)
-    2 | 3 => :quoted(label)
+    0 => :cells(List.filled_by(count, _ => random_reference(edit rng)))
+    1 | 2 => :bare(reference)
+    3 => :quoted(reference)
     else => :number(u8(rng.below(256)))
   }
 }
@@ -423,7 +434,7 @@ pub fn random_base(edit rng: random.Rng) -> List<Edit> {
 test "the server agrees with the model over long sessions" {
   set_time_limit(120s)
   var rng = random.new(1), outcomes = List<Text>()
-  for session in 0..20 {
+  for session in 0..30 {
     base: List<Edit> = if session % 4 == 0 { [] } else { random_base(edit rng) }
     steps = List.filled_by(700, _ => random_step(edit rng))
     for at, reply in compare(base, steps) {
@@ -454,6 +465,7 @@ test "the server agrees with the model over long sessions" {
     expect outcomes.count(each => each.contains(outcome)) >= 50
   }
 
+  expect outcomes.count(each => each.starts_with("dump") and each.contains("&\{/a")) >= 50
   expect outcomes.count(each => each.starts_with("unload") and each.contains(",")) >= 50
 }
 

@@ -74,6 +74,7 @@ test "names and nesting have limits" {
 const tokens: List<Text> = [
   "/",
   "&",
+  "&\{/",
   "a",
   "é",
   ":",
