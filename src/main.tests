@@ -239,6 +239,29 @@ test "show gives an overlay's lines as they were sent, with plain line feeds" wi
   })
 }
 
+test "a text with a control character is refused, so that show never sends one" with scenarios {
+  with_server(() => {
+    expect send("a", "load note\r\n/ \{ };\r\n//\tcafé\r\n.\r\n") == ok
+
+    // It ranks as a syntax error, and so comes before an unknown name or a missing label.
+    remove = "remove this control character\n.\n"
+    expect replace_with("a", each("note", "nope"), "/ \{ };\n// \u{1b}[2J")
+      == "refused: line 2, column 4: {remove}"
+    expect load("a", "note", "&gone\u{c}\{ };") == "refused: line 1, column 6: {remove}"
+    expect load("a", "cr", "/*\n.\r\r\n*/") == "refused: line 2, column 2: {remove}"
+    expect send("b", "list\nshow note\n") == "ok\nnote\n.\nok\n/ \{ };\n//\tcafé\n.\n"
+  })
+}
+
+test "the base may have control characters in its comments and between its words" with scenarios {
+  scenarios.run(
+    main,
+    settings: ["--listen", "127.0.0.1:8090", "--base", "board.dts"],
+    files: [("board.dts", "// \u{1b}[2J\r\n/\u{c}\{ };\r".bytes)],
+    () => { expect send("a", "dump\n") == "ok\n/ \{\n};\n.\n" },
+  )
+}
+
 test "why counts the references that it doesn't spell out" with scenarios {
   with_server(() => {
     nodes = `/ { a { }; b { }; c { }; d { }; e { }; f { }; g { }; };`

@@ -27,6 +27,8 @@ pub data Property { name: Text, value: Frozen<Value> }
 pub data Child { name: Text, block: Block }
 
 pub fn parse(text: Str) -> Overlay fails scan.ParseError {
+  claim if succeeds { result.source == text }
+
   var input = scan.new(text, scan.Comments { line: "//", open: "/*", close: "*/" })
   while input.eat_token("/dts-v1/") or input.eat_token("/plugin/") { input.expect_token(";") }
 
@@ -40,6 +42,44 @@ pub fn parse(text: Str) -> Overlay fails scan.ParseError {
 
   Overlay { source: text, fragments }
 }
+
+// Reads a text that a shell sent, which `show` will pass on to other people's terminals.
+pub fn parse_sent(text: Str) -> Overlay fails scan.ParseError {
+  claim if succeeds { is_safe_to_show(result.source) }
+
+  first = find_control(text) else return parse(text)
+
+  // Any other mistake comes first. A tab may stand in a comment or between words, and nowhere else.
+  var tabbed = ""
+  for char in text.chars {
+    tabbed.push_char(if is_control(char) { '\t' } else { char })
+  }
+
+  _ = parse(tabbed) catch _ { parse(text) }
+  fail scan.new(text).error_at(first, "remove this control character")
+}
+
+spec fn is_safe_to_show(text: Str) -> Bool {
+  every char in text.chars {
+    char == '\n' or char == '\t' or not char.is_unsafe_to_print()
+  }
+}
+
+// Returns the offset of the first control character.
+fn find_control(text: Str) -> Size? {
+  claim (result is none) == is_safe_to_show(text)
+
+  var at: Size = 0
+  for char in text.chars {
+    if is_control(char) { return at }
+    at += char.utf8_size()
+  }
+
+  none
+}
+
+// A CR LF has become an LF by now, so a CR that's left isn't part of a line ending.
+fn is_control(char: Char) -> Bool { char.is_unsafe_to_print() and char is not '\n' | '\t' }
 
 fn parse_fragment_target(edit input: Scanner) -> Target {
   reject_unsupported(edit input)

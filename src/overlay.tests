@@ -71,6 +71,45 @@ test "names and nesting have limits" {
   expect complaint("&\{{"/a".repeat(33)}} \{ };") == "1:3 expected a path"
 }
 
+fn complaint_if_sent(text: Str) -> Text {
+  _ = parse_sent(text) catch e { return "{e.line}:{e.column} {e.message}" }
+  "none"
+}
+
+test "a sent text is refused at its first control character, in a comment or between words" {
+  control =
+    each("\u{0}", "\u{b}", "\u{c}", "\r", "\u{1b}", "\u{7f}", "\u{9b}", "\u{2028}", "\u{202e}")
+  (source, place) = each(
+    ("/ \{ };\n// é^ ^\n", "2:5"),
+    ("/*\t^*/ / \{ };", "1:4"),
+    ("^", "1:1"),
+    (`/ { p^= <1^2>; }; // ^`, "1:6"),
+    ("/ \{ };^\n", "1:7"),
+  )
+  expect complaint_if_sent(source.replace("^", control)) == "{place} remove this control character"
+}
+
+test "a sent text that has another mistake is refused for that" {
+  source = each(
+    "// ^\n/ \{ = };",
+    `/ { = }; // ^`,
+    `/ {^= };`,
+    `/* ^ */ / { p = "^"; };`,
+    `/ { sta^tus; };`,
+    `/ { p = &{/a^}; };`,
+    `/* ^`,
+  ).replace("^", each("\r", "\u{1b}"))
+  expect complaint_if_sent(source) == complaint(source) and complaint(source) != "none"
+}
+
+test "a sent comment may have just what a string may, and tabs and line feeds" {
+  for code in 0..0x3000 {
+    char = Char.of(u32(code)) else panic("these are all characters")
+    fits_string = complaint("/ \{ p = \"\\{char}\"; };") == "none"
+    expect (complaint_if_sent("/* {char} */") == "none") == (fits_string or char is '\t' | '\n')
+  }
+}
+
 const tokens: List<Text> = [
   "/",
   "&",
@@ -92,6 +131,8 @@ const tokens: List<Text> = [
   ",",
   " ",
   "\n",
+  "\r",
+  "\u{1b}",
   "/*",
   "*/",
   "/ \{ a = ",
@@ -100,5 +141,7 @@ const tokens: List<Text> = [
 
 test "no run of tokens makes the parser panic" (picks: List<u8>) {
   text = picks.map(pick => tokens[Int(pick) % tokens.size]).join("")
-  _ = complaint(each("", "/ \{ ", "/ \{ a = ") + text)
+  source = each("", "/ \{ ", "/ \{ a = ") + text
+  _ = complaint(source)
+  _ = complaint_if_sent(source)
 }
