@@ -29,6 +29,7 @@ DENSE_SHAPES = [
     ("/{", "f;", "};"),
     ("/{p=<", "0 ", ">;};"),
     ("r:/{p=<", "&r", ">;};"),
+    ("/{a{};p=<", "&{/a}", ">;};"),
     ("/{p=<>", ",<>", ";};"),
     ("/{p=[", "00", "];};"),
     ('/{p="', "s", '";};'),
@@ -181,6 +182,37 @@ def longest_values(shell):
         assert shell.ask(f"unload {name}") == ["ok"]
 
 
+def most_paths(shell):
+    """Fills the board with values that point at nodes, by the shortest paths and the longest."""
+    assert shell.load("nodes", "/{" + "a{" * 32 + "};" * 33) == ["ok"]
+    paths = {"root": "/", "short": "/a", "deep": "/a" * 32, "deep2": "/a" * 32}
+    values = {}
+    for name, path in paths.items():
+        values[name] = [f"&{{{path}}}"] * ((MAX_SOURCE - 100) // (len(path) + 3))
+        assert shell.load(name, f"/{{{name}=<{''.join(values[name])}>;}};") == ["ok"]
+    assert shell.ask("dump &{/}")[2:6] == [f"\t{name} = <{' '.join(values[name])}>;" for name in paths]
+    assert shell.ask("unload nodes") == ["refused: it's referenced by short, deep, deep2"]
+    assert shell.ask("why nodes")[-1] == "deep2 references 27 more"
+    assert shell.replace("nodes", "/{" + "a{" * 31 + "};" * 32) == [
+        "refused: it would break deep, deep2",
+        *[f"{name}: there is no node {paths[name]}" for name in ["deep", "deep2"]],
+    ]
+    assert shell.replace("nodes", "top: /{" + "a{" * 32 + "};" * 33) == ["ok"]
+    for name in [*paths, "nodes"]:
+        assert shell.ask(f"unload {name}") == ["ok"]
+
+
+def control_characters(shell):
+    """Puts one at the very end of each dense text, and then sends nothing else."""
+    def refusal(column):
+        return [f"refused: line 1, column {column}: remove this control character"]
+
+    for start, item, end in DENSE_SHAPES:
+        source = padded(start + item * ((MAX_SOURCE - 30) // len(item)) + end)
+        assert shell.load("a", source[:-1] + "\x1b") == refusal(MAX_SOURCE - 1)
+    assert shell.load("a", "\x1b" * (MAX_SOURCE - 1)) == refusal(1)
+
+
 def most_sent_ahead(shell):
     """Sends 16 MiB behind a dump that's too large for the sockets' buffers."""
     for name in "abcd":
@@ -257,6 +289,8 @@ with open("bus.dts", "w") as base:
     base.write("/ { soc { i2c0: i2c@2000 { }; }; };")
 run(replace_on_full_board, options=["--base", "bus.dts"])
 run(longest_values)
+run(most_paths)
+run(control_characters)
 run(most_sent_ahead, options=["--base", "base.dts"])
 run(no_memory_to_parse, settings=[("STET_MEMORY", "60M")])
 
