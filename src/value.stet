@@ -39,10 +39,10 @@ spec fn Part.target_list(self) -> [Target] {
 }
 
 // Returns the labels and paths that the value refers to.
-pub fn Value.targets(self) -> List<Target> {
+pub fn Value.targets(self) -> List<read Target> {
   claim result == @target_list()
 
-  var targets = List<Target>()
+  var targets = List<read Target>()
   for part in @parts {
     match part {
       :reference(target) => targets.push(target)
