@@ -71,6 +71,8 @@ fn find_control(text: Str) -> Size? {
 
   var at: Size = 0
   for char in text.chars {
+    invariant is_safe_to_show(text) == is_safe_to_show(_rest)
+
     if is_control(char) { return at }
     at += char.utf8_size()
   }

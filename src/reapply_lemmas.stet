@@ -86,13 +86,31 @@ proof fn order_is_ignored(history: [Step], steps: [Step]) {
   }
 }
 
+// A path needs each node on the way down, and those are there if the last one is.
+proof fn path_needs_node(history: [Step], by: Str, names: [Text]) {
+  require has_parents(history)
+  claim adds_nothing(path_steps(by, names))
+  claim permits_all(history, path_steps(by, names)) == exists(history, :node(path_from(names)))
+
+  if not names.is_empty() { path_needs_node(history, by, names[..names.size - 1]) }
+}
+
 proof fn setting_needs_targets(history: [Step], by: Str, path: NodePath, property: Property) {
+  require has_parents(history)
   claim adds_nothing(setting_steps(by, path, property))
   claim permits_all(history, setting_steps(by, path, property))
     == every target in property.value.target_list() { exists(history, named_by(target)) }
+
+  prove every target in property.value.target_list() {
+    steps = target_steps(by, target)
+    adds_nothing(steps) and permits_all(history, steps) == exists(history, named_by(target))
+  } by {
+    if target is :path(names) { path_needs_node(history, by, names) }
+  }
 }
 
 proof fn block_needs_targets(history: [Step], by: Str, path: NodePath, block: Block) {
+  require has_parents(history)
   claim adds_nothing(property_steps(by, path, block))
   claim permits_all(history, property_steps(by, path, block)) == resolves(history, block)
 
@@ -113,7 +131,7 @@ proof fn block_needs_targets(history: [Step], by: Str, path: NodePath, block: Bl
 }
 
 pub proof fn second_pass_needs_targets(history: [Step], by: Str, fragments: [Fragment]) {
-  require is_allowed(history)
+  require is_allowed(history), has_parents(history)
   claim is_allowed(history + second_pass(history, by, fragments))
     == every each in fragments { resolves(history, each.block) }
 

@@ -91,6 +91,13 @@ pub proof fn no_two_nodes_share_a_label(tree: Tree, a: Id<Node>, b: Id<Node>, la
   claim if tree.labels_of(a).has(label) and tree.labels_of(b).has(label) { a == b }
 }
 
+// Whatever a value in the tree points at, `dump` can find it.
+pub proof fn no_reference_dangles(tree: Tree, id: Id<Node>, property: Text, target: Target) {
+  claim if tree.nodes.get(id) is some(node) and node.properties.get(property) is some(assigned) {
+    if assigned.refers_to(target) { tree.find(target) is not none }
+  }
+}
+
 // A node is found by its parent and its name. Only the root has no parent.
 data Place { parent: Id<Node>?, name: Text }
 
@@ -447,8 +454,17 @@ fn Tree.set_property(edit self, layer: Id<Layer>, node: Id<Node>, property: Prop
     if @use_target(layer, target) is none { fail dangling(target) }
   }
 
+  spec setting = Step { by, action: :set(path, property.name, property.value) }
+  prove every target: Target {
+    if property.value.refers_to(target) { exists(@history, history.named_by(target)) }
+  }
+
+  prove every thing: Thing {
+    exists(@history + [setting], thing) == exists(@history, thing)
+  }
+
   @nodes.at(node).properties[property.name] = property.value
-  @history = proof_only(@history + [Step { by, action: :set(path, property.name, property.value) }])
+  @history = proof_only(@history + [setting])
 }
 
 // Returns the labels and nodes that were added by the layer `maker` and are referenced by the layer
