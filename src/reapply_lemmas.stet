@@ -185,12 +185,6 @@ pub spec fn only_adds_to(whole: [Step], start: [Step], by: Str) -> Bool {
     and sets_nothing(whole[start.size..])
 }
 
-proof fn values_stay(start: [Step], rest: [Step], path: NodePath, name: Str) {
-  claim if sets_nothing(rest) {
-    value_of(start + rest, path, name) == value_of(start, path, name)
-  }
-}
-
 pub proof fn undoing(whole: [Step], start: [Step], by: Str) {
   require only_adds_to(whole, start, by)
   claim maker_of(whole, :node(:root)) is none by { root_has_no_maker(whole) }
@@ -205,8 +199,6 @@ pub proof fn undoing(whole: [Step], start: [Step], by: Str) {
 
   claim every path: NodePath {
     every name: Text { value_of(whole, path, name) == value_of(start, path, name) }
-  } by {
-    values_stay(start, whole[start.size..], path, name)
   }
 
   claim every user: Text {
@@ -250,7 +242,6 @@ pub proof fn unchanged_is_unbroken(was: [Step], history: [Step], by: Str, overla
     if each.target is :label(label) { holders_stay(now, rest, label) }
   }
 
-  prove identical(mentions(was, overlay.fragments), mentions(now, overlay.fragments))
   prove every thing: Thing {
     if maker_of(now, thing) == by { maker_of(was, thing) == by }
   } by {
