@@ -66,14 +66,22 @@ Overlays and the base tree are written in a subset of devicetree source, as in e
   isn't there yet is added. Any node may be given labels, as in `temp: sensor@48 { };`.
 - A property is a flag, or has a list of `"strings"`, `<32-bit cells and &labels>`, `[hex bytes]`
   and `&labels`.
+- A value may have `&{/a/path}` wherever it may have a `&label`, as in
+  `interrupt-parent = <&{/soc/gpio@1000}>;`, and `&{/}` is the root. The node has to exist, though the
+  same text may add it further down. A dump prints the path as it was written.
 - Comments, `/dts-v1/;` and `/plugin/;` are allowed. Deletions, includes, macros, expressions,
-  `/bits/`, paths as values and `__overlay__` nodes are refused.
+  `/bits/` and `__overlay__` nodes are refused.
+- A string can't hold a control character, a line separator or a mark that changes the direction of
+  text. `load` and `replace` refuse those in comments and between words too, apart from tabs and line
+  endings (LF or CR LF), so that `show` can't send one to a terminal. The base isn't checked for that.
 
 An overlay *references* each label that it names and the node which has that label, each node on a
-path that it gives, and each existing node that it opens with `name { };`.
+path that it gives, for a fragment or in a value, and each existing node that it opens with
+`name { };`.
 
 **A path in a string isn't a reference,** and nor is a numeric phandle. So `serial0 = "/uart";` doesn't
-keep the overlay that added /uart from being unloaded. Write `serial0 = &uart;` for that.
+keep the overlay that added /uart from being unloaded. Write `serial0 = &{/uart};` or
+`serial0 = &uart;` for that.
 
 An overlay or the base may have 1 MiB of text. Up to 1,000 overlays, with 4 MiB in all, may be
 loaded. Nodes go 32 deep, and names have up to 128 characters. Each change copies or rebuilds the
@@ -107,10 +115,10 @@ Proved:
   the base, in their order, would give. It has all the nodes and labels that they and the base add,
   and no others, and each property has the latest value that was set. The references that block an
   unload are just what those loads would give, too.
-- Every reference in the live tree is to a label that exists, and every label is on a node that
-  exists. No two nodes share a label, and no two loaded overlays share a name.
-- A load is accepted just when there's room, its name is free, its targets and the labels in its
-  values exist, none of its labels is on another node, and no node would be too deep.
+- Every reference in the live tree is to a label or a node that exists, and every label is on a node
+  that exists. No two nodes share a label, and no two loaded overlays share a name.
+- A load is accepted just when there's room, its name is free, its targets and the labels and paths in
+  its values exist, none of its labels is on another node, and no node would be too deep.
 - Unloading a loaded overlay is refused just when a later one references its labels or nodes. The
   reply names just those overlays, once each and oldest first.
 - After any other unload, the remaining overlays still load, and each lands on the same nodes as
@@ -123,9 +131,12 @@ Proved:
   same. No other request changes anything, whether it was refused, only looked, or was stopped partway.
 - Working out a load, a replace or an unload can't panic. It can still run out of memory or stack, and
   the request is then stopped, with an error in place of the answer above.
+- The parser for sent texts accepts none that has a control character other than a tab or a line
+  feed.
 
 Only tested:
-- Parsing, reading the base, and the limits on an overlay's name and text.
+- The rest of parsing, reading the base, and the limits on an overlay's name and text.
+- That `load` and `replace` go through that parser, and that `show` sends just the text it accepted.
 - The text of `dump`, `list`, `show` and `why`, including the order of a dump, and the reasons that are
   given for a refused load or replace, or for each broken overlay. The lookups behind `dump` and `why`
   are proved, but not how they're written out. Whole replies are compared with a plain model's over
