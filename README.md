@@ -86,7 +86,7 @@ keep the overlay that added /uart from being unloaded. Write `serial0 = &{/uart}
 An overlay or the base may have 1 MiB of text. Up to 1,000 overlays, with 4 MiB in all, may be
 loaded. Nodes go 32 deep, and names have up to 128 characters. Each change copies or rebuilds the
 tree, which takes about 0.2 s for 70,000 nodes. At the limits, a tree of 1,280,000 nodes took up to
-2.6 s for a command, and about 1.5 GB. A dump can be 60 MB, which the server holds until it's read. A
+2.6 s for a command, and about 1.5 GB. A dump can be 95 MB, which the server holds until it's read. A
 replace takes up to about three times as long as an unload, however many overlays it would break.
 
 ## Replacing an overlay
@@ -106,37 +106,40 @@ it would now add a node or a label where it used to find another's. The reply na
 
 ## What's proved and what's tested
 
-The proofs start from an overlay that has been parsed. src/history.stet says what one means: which
-nodes, labels and values it adds, what it references, when it has to be refused, and when a replace
-breaks it. The proofs are against that, so read it to judge them.
+The proofs start once a command and its text have been parsed. They're checked against
+src/history.stet, which says what an overlay adds, what it references, when it has to be refused, and
+when a replace breaks it. So read that file to judge them.
+
+Any request can still run out of memory or stack. It then gets an error in place of the answer that's
+promised here, and changes nothing.
 
 Proved:
 - After every load, replace and unload, the live tree is exactly what applying the loaded overlays to
   the base, in their order, would give. It has all the nodes and labels that they and the base add,
-  and no others, and each property has the latest value that was set. The references that block an
-  unload are just what those loads would give, too.
+  and no others, and each property has the latest value that was set. Which overlays may be unloaded
+  is also the same as if they had been loaded afresh.
 - Every reference in the live tree is to a label or a node that exists, and every label is on a node
   that exists. No two nodes share a label, and no two loaded overlays share a name.
-- A load is accepted just when there's room, its name is free, its targets and the labels and paths in
-  its values exist, none of its labels is on another node, and no node would be too deep.
+- A load is accepted just when there's room, its name is free, every label and path that it points at
+  exists, none of its labels is on another node, and no node would be too deep.
 - Unloading a loaded overlay is refused just when a later one references its labels or nodes. The
   reply names just those overlays, once each and oldest first.
-- After any other unload, the remaining overlays still load, and each lands on the same nodes as
+- After an accepted unload, the remaining overlays still load, and each changes the same nodes as
   before.
 - A replace is accepted just when its name is loaded, and the new text fits, loads in its place and
   breaks no later overlay. It changes that overlay's text, and no other's, and keeps their order.
 - If the new text fits and loads but breaks later overlays, the reply's first line names just those,
   oldest first. Replacing an overlay by its own text is never refused.
 - A load, a replace or an unload that's answered with `ok` has been made, and the base is still the
-  same. No other request changes anything, whether it was refused, only looked, or was stopped partway.
-- Working out a load, a replace or an unload can't panic. It can still run out of memory or stack, and
-  the request is then stopped, with an error in place of the answer above.
-- The parser for sent texts accepts none that has a control character other than a tab or a line
-  feed.
+  same. A request that's refused, gets an error or only looks changes nothing. If your connection
+  drops before the reply arrives, the change may or may not have been made.
+- Working out a load, a replace or an unload can't panic.
+- The text that the parser keeps for `show` has no control character but tabs and line feeds.
 
 Only tested:
-- The rest of parsing, reading the base, and the limits on an overlay's name and text.
-- That `load` and `replace` go through that parser, and that `show` sends just the text it accepted.
+- Parsing commands and overlays, reading the base, and the limits on an overlay's name and text.
+- That a text with a control character is refused, and that `show` sends just the text that the
+  parser kept.
 - The text of `dump`, `list`, `show` and `why`, including the order of a dump, and the reasons that are
   given for a refused load or replace, or for each broken overlay. The lookups behind `dump` and `why`
   are proved, but not how they're written out. Whole replies are compared with a plain model's over
