@@ -31,3 +31,32 @@ These gaps were settled earlier, and are still as README.md and NOTES.md describ
   was refused, and then unloaded `a`.
 - `serial0 = "/uart";` didn't stop the overlay that added /uart from being unloaded.
 - Shells have no shares. Ten unread dumps of the largest tree took the server from 1.0 GB to 1.6 GB.
+
+## 2027-01-07, second review, of 5e4d67a
+**No bug found.** This one looked where the first didn't, on the built server:
+- 300,000 slightly damaged texts against a parser written for this review. It agreed on which ones
+  load, and on the dump and `show` of the 32,000 that did. Also Unicode's whole range in a comment and
+  in a string, requests sent a byte at a time, and a CR LF split between packets at the size limit.
+- A long life: 480,000 requests, many of them refused, over 10,000 connections. Memory stayed at 3 MB
+  and no file was left open. One shell also filled the board with dense texts, and replaced and dumped
+  them over and over, without reaching its own memory limit.
+- Replaces that take out a broken overlay of 1 MiB, with all its nodes under one parent or all its
+  labels on one node. None took 0.4 s.
+- Timeouts by the real clock: pauses on both sides of five minutes in a text, idle shells, and replies
+  left unread. The hour of silence wasn't waited out.
+- Small and large requests while another shell kept the board busy, more shells than the server has
+  files for, a server that's paused and resumed, and a second server on the same port.
+- The log, with escapes, quotes and bad UTF-8 in names, lines that name 999 overlays, and a reader that
+  stalls or goes away, or a full disk. Also `(base)` as a name in each command.
+- The release build, with 60,000 more damaged texts, the long life and `test/largest.py --all-nodes`.
+
+### For the owner to decide
+None of these breaks a rule, but they could hurt a user. The first review's list still stands.
+1. **A replace can undo a colleague's edit without a word.** Two shells ran `show t`, and got
+   `/{x=<1>;y=<1>;};`. One replaced it with `x=<2>`, and then the other with `y=<2>`. Both got `ok`,
+   and `x` was 1 again.
+2. **A large dump is cut off in a pager.** With README.md's `board` function, a 7.4 MB dump piped to a
+   reader that waited 100 s gave only 0.9 MB, and `Connection reset by peer`. NOTES.md has this limit
+   of a minute, but README.md says that the server holds a dump "until it's read".
+3. **The log can miss requests.** While nothing read standard error, 14,515 of 20,000 refusals weren't
+   logged. The server library then wrote one line with that count. README.md says that each is logged.
