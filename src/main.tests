@@ -401,6 +401,34 @@ test "a repeated label has to stay, but an overlay may be replaced by no lines" 
   })
 }
 
+const alarm = `/ { alarm { source = <&gpio0>; }; };`
+
+test "a blank text neither loads nor replaces an overlay, and is logged" with scenarios {
+  (command, name) =
+    each(("replace", "alarm"), ("load", "fan"), ("replace", "nope"), ("load", "alarm"))
+  lines = each("", "\n", " \t\r\n")
+  with_server(() => {
+    expect load("a", "alarm", alarm) == ok
+    before = send("a", "show alarm\ndump\nlist\n")
+    since = checkpoint()
+    reason = "the overlay has no text"
+    expect send("a", "{command} {name}\n{lines}.\n") == "refused: {reason}\n.\n"
+    expect since.was_logged("{command} refused overlay=\"{name}\" reason=\"{reason}\"")
+    expect send("a", "show alarm\ndump\nlist\n") == before
+  })
+}
+
+test "a text with only a comment or an empty root empties an overlay" with scenarios {
+  source = each("// off for now", "/**/", `/ { };`)
+  with_server(() => {
+    untouched = send("a", "dump\n")
+    expect load("a", "alarm", alarm) == ok
+    expect replace_with("a", "alarm", source) == ok
+    expect send("a", "dump\n") == untouched
+    expect send("a", "list\nshow alarm\n") == "ok\nalarm\n.\nok\n{source}\n.\n"
+  })
+}
+
 test "one shell can send back the text that another shell's replace left" with scenarios {
   lines = "// four lanes\n\n&link \{ lanes = <4>; };\n"
   with_camera(() => {
