@@ -13,6 +13,11 @@ pub const max_total_size = 4 << 20
 
 pub data Loaded { name: Text, contents: Frozen<Overlay> }
 
+// It has something besides spaces, tabs and line endings, if only a comment.
+pub spec fn Loaded.has_text(self) -> Bool {
+  any byte in @contents.source.bytes { byte is not ' ' | '\t' | '\r' | '\n' }
+}
+
 // The large parts are frozen, so a Board is cheap to copy.
 pub type Board {
   pub readonly base: Frozen<Tree>,
@@ -27,6 +32,9 @@ pub type Board {
   // No two loaded overlays share a name, and each has a layer of its own in the live tree.
   claim has_unique_names(@base.value, @overlays)
   claim has_layers(@live.value, @base.value, @overlays)
+
+  // A blank text is what a mistyped file name sends, so it never stands for an overlay.
+  claim every each in @overlays { each.has_text() }
 
   claim @overlays.size <= max_overlays
   claim @overlays.sum(each => each.contents.source.size) <= max_total_size
