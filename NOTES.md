@@ -22,6 +22,7 @@
    overlay. A refusal over later overlays names exactly the broken ones.
 10. An overlay that points at a node by its path loads, and the dump shows the path as I wrote it.
 11. Apart from a line feed or a tab, `show` never sends me a character that a string can't hold.
+12. A blank text never loads or replaces an overlay.
 
 ## Other rules
 - An overlay belongs to the board, and stays loaded when its shell disconnects. One whose closing `.`
@@ -42,8 +43,10 @@
 - `why` speaks of the present, and not of a past refusal. It spells out five references for each
   overlay, and counts the rest.
 - A replace is refused for the first of these: the text's own size, its encoding, its syntax, a
-  control character, an unknown name, the board's size, not loading in its place, and breaking later
-  overlays. A name that no overlay could have is just an unknown one.
+  control character, a blank text, an unknown name, the board's size, not loading in its place, and
+  breaking later overlays. A name that no overlay could have is just an unknown one.
+- A load of a blank text is refused for that before a full board or a name that's taken, but after a
+  name that isn't valid.
 - If a later overlay would lose both the label and the node in `cam: camera@10 { };`, the reason names
   the label.
 - The log has the first line of a refusal. For a replace, that names every broken overlay.

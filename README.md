@@ -59,6 +59,10 @@ isn't run as commands.
 **A line with just a `.` always ends an overlay's text, even inside a comment.** The lines after it
 are run as commands.
 
+`load` and `replace` refuse a blank text, which has no lines or nothing but spaces, tabs and line
+endings, with `refused: the overlay has no text`. That's what a mistyped file name would send. To empty
+an overlay on purpose, replace it with a comment or with `/ { };`. The base may be empty.
+
 ## Overlays
 
 Overlays and the base tree are written in a subset of devicetree source, as in examples/.
@@ -120,16 +124,18 @@ Proved:
   is also the same as if they had been loaded afresh.
 - Every reference in the live tree is to a label or a node that exists, and every label is on a node
   that exists. No two nodes share a label, and no two loaded overlays share a name.
-- A load is accepted just when there's room, its name is free, every label and path that it points at
-  exists, none of its labels is on another node, and no node would be too deep.
+- No loaded overlay has a blank text. A load or a replace with one gets `the overlay has no text`.
+- A load is accepted just when its text isn't blank, there's room, its name is free, every label and
+  path that it points at exists, none of its labels is on another node, and no node would be too deep.
 - Unloading a loaded overlay is refused just when a later one references its labels or nodes. The
   reply names just those overlays, once each and oldest first.
 - After an accepted unload, the remaining overlays still load, and each changes the same nodes as
   before.
-- A replace is accepted just when its name is loaded, and the new text fits, loads in its place and
-  breaks no later overlay. It changes that overlay's text, and no other's, and keeps their order.
-- If the new text fits and loads but breaks later overlays, the reply's first line names just those,
-  oldest first. Replacing an overlay by its own text is never refused.
+- A replace is accepted just when its name is loaded, and the new text isn't blank, fits, loads in its
+  place and breaks no later overlay. It changes that overlay's text, and no other's, and keeps their
+  order.
+- If all that's wrong with a replace is that it breaks later overlays, the reply's first line names
+  just those, oldest first. Replacing an overlay by its own text is never refused.
 - A load, a replace or an unload that's answered with `ok` has been made, and the base is still the
   same. A request that's refused, gets an error or only looks changes nothing. If your connection
   drops before the reply arrives, the change may or may not have been made.

@@ -65,11 +65,12 @@ spec fn after_loading(base: Tree, overlays: [Loaded]) -> Tree? {
   none
 }
 
-pub type LoadRefusal = too_many | too_large | conflict(Conflict)
+pub type LoadRefusal = no_text | too_many | too_large | conflict(Conflict)
 
 pub LoadRefusal is Shown {
   fn text(self) -> Text {
     match self {
+      :no_text => "the overlay has no text"
       :too_many => "at most {max_overlays} overlays may be loaded"
       :too_large => "the loaded overlays may have at most {max_total_size} bytes in all"
       :conflict(conflict) => conflict.text()
@@ -111,9 +112,11 @@ pub fn Board.new(take tree: Tree) -> Board {
   Board { base, live: base }
 }
 
-// An overlay is accepted if there's room, its name is free, and each of its steps is allowed.
+// An overlay is accepted if it has text, there's room, its name is free, and each of its steps is
+// allowed.
 pub spec fn Board.accepts(self, added: Loaded) -> Bool {
-  @overlays.size < max_overlays
+  added.has_text()
+    and @overlays.size < max_overlays
     and @overlays.sum(each => each.contents.source.size) + added.contents.source.size
       <= max_total_size
     and not @base.has_layer(added.name)
@@ -129,7 +132,9 @@ pub fn Board.load(edit self, take added: Loaded) fails LoadRefusal {
   }
 
   claim succeeds == (old self).accepts(added)
+  claim (fails :no_text) == not added.has_text()
 
+  if added.contents.is_blank() { fail LoadRefusal.no_text }
   if @overlays.size >= max_overlays { fail LoadRefusal.too_many }
   if @total_size() + added.contents.source.size > max_total_size { fail LoadRefusal.too_large }
 
@@ -194,7 +199,7 @@ pub spec fn Board.broken_by(self, position: Int, changed: Loaded) -> [Text] {
 // However the board came about, I can always send an overlay's own text back.
 pub proof fn Board.takes_same_text(self, position: Int) {
   require 0 <= position < @overlays.size
-  claim @has_place_for(position, @overlays[position])
+  claim @overlays[position].has_text() and @has_place_for(position, @overlays[position])
   claim @broken_by(position, @overlays[position]).is_empty()
 
   history_grows(@base.history, @overlays, position + 1)
@@ -222,6 +227,7 @@ pub fn Board.replace(edit self, take changed: Loaded) fails ReplaceRefusal {
   claim if fails { identical(self, old self) }
   claim identical(@base, old @base)
   claim match (old self).position_of(changed.name) {
+    _ if not changed.has_text() => fails :would_not_load(:no_text)
     none => fails :not_loaded
     some(at) => if not (old self).has_place_for(at, changed) {
       fails :would_not_load(_)
@@ -234,6 +240,7 @@ pub fn Board.replace(edit self, take changed: Loaded) fails ReplaceRefusal {
     }
   }
 
+  if changed.contents.is_blank() { fail ReplaceRefusal.would_not_load(:no_text) }
   position = @position_of(changed.name) else fail ReplaceRefusal.not_loaded
   if @total_size() - @overlays[position].contents.source.size + changed.contents.source.size
       > max_total_size {

@@ -12,6 +12,9 @@ fn Board.reply_to_replace(edit self, name: Str, source: Str) -> Text {
   "ok"
 }
 
+// A text of this size that does nothing.
+fn comment(size: Size) -> Text { "//".pad_end(size) }
+
 test "a property has the value from the latest overlay that's still loaded" {
   var board = Board.new(Tree.new())
   for name in ["a", "b", "c"] { board.load_source(name, "/ \{ p = \"{name}\"; };") }
@@ -45,14 +48,16 @@ test "an unload frees the overlay's name and labels" {
 
 test "a full board refuses a load until there's room" {
   var board = Board.new(Tree.new())
-  board.load_source("large", " ".repeat(max_total_size))
-  expect board.load_source("small", " ") fails :too_large
+  board.load_source("large", comment(max_total_size - 1))
+  expect board.load_source("small", "//") fails :too_large
+  expect board.load_source("blank", "  ") fails :no_text
   board.unload("large")
 
-  for number in 0..max_overlays { board.load_source("{number}", " ") }
-  expect board.load_source("extra", " ") fails :too_many
+  for number in 0..max_overlays { board.load_source("{number}", "//") }
+  expect board.load_source("extra", "//") fails :too_many
+  expect board.load_source("blank", "") fails :no_text
   board.unload("0")
-  board.load_source("extra", " ")
+  board.load_source("extra", "//")
 }
 
 test "a replaced overlay keeps its place, and what only its old text added is gone" {
@@ -88,25 +93,27 @@ test "an overlay that no longer loads gives that reason, even if it lost a node 
   var board = Board.new(Tree.new())
   board.load_source("first", `/ { l: a { }; };`)
   board.load_source("later", `/ { a { }; }; / { p = <&l>; };`)
-  expect board.reply_to_replace("first", "") == "it would break later\nlater: there is no label l"
+  expect board.reply_to_replace("first", "//") == "it would break later\nlater: there is no label l"
 }
 
 test "a label that the new text takes from a later overlay is referenced by it" {
   var board = Board.new(Tree.new())
-  board.load_source("first", "")
+  board.load_source("first", "//")
   board.load_source("later", `top: / { };`)
   expect board.reply_to_replace("first", `top: / { };`) == "ok"
   expect board.unload("first") fails :referenced(["later"])
-  expect board.reply_to_replace("first", "") == "it would break later\nlater: there is no label top"
+  expect board.reply_to_replace("first", "//")
+    == "it would break later\nlater: there is no label top"
 }
 
 test "a full board allows a replace, and counts the new text in place of the old" {
   var board = Board.new(Tree.new())
-  for number in 1..max_overlays { board.load_source("{number}", " ") }
-  rest = max_total_size - (max_overlays - 1)
-  board.load_source("large", " ".repeat(rest))
-  expect board.reply_to_replace("1", "\n") == "ok"
-  expect board.replace(parsed("1", "\n\n")) fails :would_not_load(:too_large)
-  expect board.reply_to_replace("large", " ".repeat(rest - 1)) == "ok"
-  expect board.reply_to_replace("1", "\n\n") == "ok"
+  for number in 1..max_overlays { board.load_source("{number}", "//") }
+  rest = max_total_size - 2 * (max_overlays - 1)
+  board.load_source("large", comment(rest))
+  expect board.reply_to_replace("1", "//") == "ok"
+  expect board.replace(parsed("1", "//\n")) fails :would_not_load(:too_large)
+  expect board.replace(parsed("1", "\n\n\n")) fails :would_not_load(:no_text)
+  expect board.reply_to_replace("large", comment(rest - 1)) == "ok"
+  expect board.reply_to_replace("1", "//\n") == "ok"
 }

@@ -80,7 +80,7 @@ test "a load is logged, is seen by other shells, and outlasts its connection" wi
     expect since.was_logged(`loaded overlay="sensor"`)
     close("a")
 
-    expect load("b", "empty", "") == ok
+    expect load("b", "empty", "//") == ok
     expect send("b", "list\n") == "ok\nsensor\nempty\n.\n"
     expect flat(send("b", "dump &i2c0\n"))
       == `ok i2c0: i2c@2000 { status = "okay"; temp: sensor@48 { alert = <&gpio0 0x11>; }; }; .`
@@ -123,7 +123,7 @@ test "the example overlay and one with every part of the language load as writte
 
 test "a refused load says why, is logged, and changes nothing" with scenarios {
   (name, source, reason) = each(
-    ("sensor", "", "an overlay of that name is already loaded"),
+    ("sensor", "//", "an overlay of that name is already loaded"),
     (".", "", "that isn't a valid name for an overlay"),
     ("b", `/ { n { }; p = <&gone>; };`, "there is no label gone"),
     ("b", `/ { n { }; }; &gone { };`, "there is no node &gone"),
@@ -154,7 +154,7 @@ test "an overlay that isn't UTF-8 is refused" with scenarios {
 test "an unfinished overlay holds up nobody, and is dropped with its connection" with scenarios {
   with_server(() => {
     expect send("a", "load sensor\n{sensor}\n") == ""
-    expect load("b", "other", "") == ok
+    expect load("b", "other", "//") == ok
     close("a")
     expect send("b", "list\n") == "ok\nother\n.\n"
   })
@@ -217,7 +217,7 @@ test "the log names every overlay that's in the way of an unload or a replace" w
     expect since.was_logged("unload refused overlay=\"sensor\" reason=\"{reason}\"")
 
     headline = "it would break {users.join(", ")}"
-    expect replace_with("a", "sensor", "").starts_with("refused: {headline}\n")
+    expect replace_with("a", "sensor", "//").starts_with("refused: {headline}\n")
     expect since.was_logged("replace refused overlay=\"sensor\" reason=\"{headline}\"")
   })
 }
@@ -232,7 +232,7 @@ test "only a loaded overlay can be unloaded or asked about" with scenarios {
 }
 
 test "show gives an overlay's lines as they were sent, with plain line feeds" with scenarios {
-  lines = each("", "\n", "/* é\n. \n..\n*/\n\n\t{sensor}  // as it was\n\n")
+  lines = each("//\n", "\n//\n\n", "/* é\n. \n..\n*/\n\n\t{sensor}  // as it was\n\n")
   with_server(() => {
     expect send("a", "load sensor\n{lines}.\n".replace("\n", each("\n", "\r\n"))) == ok
     expect send("b", "show sensor\n") == "ok\n{lines}.\n"
@@ -387,15 +387,15 @@ test "after a replace, later values still win and references are worked out afre
   })
 }
 
-test "a repeated label has to stay, but an overlay may be replaced by no lines" with scenarios {
+test "a repeated label has to stay, but an overlay may be emptied" with scenarios {
   with_camera(() => {
     expect load("a", "again", `&i2c0 { cam: camera@10 { }; };`) == ok
     expect send("a", "unload tune\nunload isp\n") == ok + ok
     expect replace_with("a", "cam", `&i2c0 { camera@10 { }; };`)
       == "refused: it would break again\nagain: there is no label cam\n.\n"
 
-    expect send("a", "unload again\nreplace cam\n.\n") == ok + ok
-    expect send("a", "list\nshow cam\n") == "ok\ncam\n.\n" + ok
+    expect send("a", "unload again\nreplace cam\n// off\n.\n") == ok + ok
+    expect send("a", "list\nshow cam\n") == "ok\ncam\n.\nok\n// off\n.\n"
     emptied = send("a", "dump\n")
     expect send("a", "unload cam\ndump\n") == ok + emptied
   })
@@ -534,7 +534,7 @@ test "a path in a value keeps its nodes from going, even while it's hidden" with
   with_camera(() => {
     expect send("a", "unload tune\n") == ok
     expect load("a", "csi", "/ \{ remote = <&\{{endpoint}}>; };") == ok
-    expect load("a", "hide", each("", `/ { remote; };`)) == ok
+    expect load("a", "hide", each("//", `/ { remote; };`)) == ok
     expect send("a", "unload isp\n") == "refused: it's referenced by csi\n.\n"
     expect send("a", "unload cam\n") == "refused: it's referenced by isp, csi\n.\n"
     expect send("a", "why isp\n") == "ok\ncsi references node {endpoint}\n.\n"

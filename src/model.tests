@@ -252,6 +252,7 @@ pub fn Model.reply(edit self, step: Step) -> Text {
   var live = @tree()
   names: List<Text> = @loaded.map(each => "{each.0}")
   match step {
+    :load(_, []) | :replace(_, []) => "refused: the overlay has no text\n.\n"
     :load(name, edits) => {
       if names.has(name.name) {
         return "refused: an overlay of that name is already loaded\n.\n"

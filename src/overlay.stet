@@ -26,6 +26,11 @@ pub data Block {
 pub data Property { name: Text, value: Frozen<Value> }
 pub data Child { name: Text, block: Block }
 
+// `Str.is_blank` would count other kinds of space too.
+pub fn Overlay.is_blank(self) -> Bool { @source.trim_chars(blanks).is_empty() }
+
+const blanks = ascii_set(" \t\r\n")
+
 pub fn parse(text: Str) -> Overlay fails scan.ParseError {
   claim if succeeds { result.source == text }
 

@@ -66,6 +66,9 @@ spec fn is_truthful(reply: Str, request: Request, earlier: Board, now: Board) ->
 // The reply to a load, a replace or an unload is the one that the board's rules call for.
 spec fn is_right(reply: Str, request: Request, earlier: Board) -> Bool {
   match request {
+    :load(sent) | :replace(sent) if not sent.has_text() => {
+      reply == "refused: the overlay has no text\n.\n"
+    }
     :load(added) => reply.starts_with(if earlier.accepts(added) { "ok" } else { "refused" })
     :replace(changed) => match earlier.position_of(changed.name) {
       some(at) if earlier.has_place_for(at, changed) => {

@@ -81,12 +81,19 @@ def oversized_overlays(shell):
     assert shell.ask("list") == ["ok"]
 
 
+def blank_overlays(shell):
+    assert shell.load("a", "//".rjust(MAX_SOURCE - 1)) == ["ok"]
+    for blank in " \t\n":
+        for submit in [shell.load, shell.replace]:
+            assert submit("a", blank * (MAX_SOURCE - 1)) == ["refused: the overlay has no text"]
+
+
 def most_nodes(shell):
     untouched = shell.ask("dump")
     for name in "abc":
         assert shell.load(name, many_nodes(name)) == ["ok"]
     assert shell.load("user", many_nodes("a")) == ["ok"]
-    assert shell.load("extra", "")[0].startswith("refused: the loaded overlays may have at most")
+    assert shell.load("extra", "//")[0].startswith("refused: the loaded overlays may have at most")
 
     node_count = len(LEAVES) + 31
     assert len(shell.ask("dump")) == 1 + 2 * (1 + 4 * node_count)
@@ -108,7 +115,7 @@ def most_overlays(shell):
     assert shell.load("first", "/ { hub: hub { }; };") == ["ok"]
     for name in users:
         assert shell.load(name, f"&hub {{ {name} {{ }}; }};") == ["ok"]
-    assert shell.load("extra", "") == ["refused: at most 1000 overlays may be loaded"]
+    assert shell.load("extra", "//") == ["refused: at most 1000 overlays may be loaded"]
     assert shell.ask("unload first") == ["refused: it's referenced by " + ", ".join(users)]
     assert len(shell.ask("why first")) == 1 + 2 * len(users)
     assert shell.ask(f"unload {users[0]}") == ["ok"]
@@ -137,7 +144,7 @@ def replace_on_full_board(shell):
         "tune": "&link { lanes = <2>; };",
     }
     room = 4 * MAX_SOURCE - sum(len(source) + 1 for source in sources.values())
-    sources.update({f"o{number}": " " * ((room + number) // 997 - 1) for number in range(997)})
+    sources.update({f"o{number}": "//".ljust((room + number) // 997 - 1) for number in range(997)})
     for name, source in sources.items():
         assert shell.load(name, source) == ["ok"]
     assert shell.replace("tune", "&link { lanes = <4>; };") == ["ok"]
@@ -282,6 +289,7 @@ def run(scenario, options=(), settings=()):
 with open("base.dts", "w") as base:
     base.write(many_nodes("base") + "\n")
 run(oversized_overlays)
+run(blank_overlays)
 run(most_nodes, options=["--base", "base.dts"])
 run(most_overlays)
 run(longest_refusal)
