@@ -9,13 +9,20 @@ import ./model { Model, Step }
 const board_source: [u8] = embed "../examples/board.dts"
 const sensor_source: [u8] = embed "../examples/sensor.dtso"
 
-fn with_server(scenario: fn()) {
-  scenarios.run(
-    main,
-    settings: ["--listen", "127.0.0.1:8090", "--base", "board.dts"],
-    files: [("board.dts", board_source)],
-    scenario,
-  )
+const settings: List<Text> = ["--listen", "127.0.0.1:8090", "--base", "board.dts"]
+
+fn with_base(source: [u8], scenario: fn()) {
+  scenarios.run(main, settings: settings, files: [("board.dts", source)], scenario)
+}
+
+fn with_server(scenario: fn()) { with_base(board_source, scenario) }
+
+fn expect_refused_base(source: [u8], reason: Str) {
+  scenarios.run(main, autostart: false, files: [("board.dts", source)], () => {
+    since = checkpoint()
+    scenarios.start(settings)
+    expect since.exit_codes() == [2] and since.was_logged(reason)
+  })
 }
 
 // Sends text on the named connection, which stays open, and returns what arrives within a second.
@@ -66,11 +73,7 @@ test "a base tree that breaks a rule stops the server from starting" with scenar
     (`/ { a: x { }; a: y { }; };`, "the label a is already on /x"),
     (`/ {`, "expected a property"),
   )
-  scenarios.run(main, autostart: false, files: [("board.dts", source.bytes)], () => {
-    since = checkpoint()
-    scenarios.start(["--listen", "127.0.0.1:8090", "--base", "board.dts"])
-    expect since.exit_codes() == [2] and since.was_logged(reason)
-  })
+  expect_refused_base(source, reason)
 }
 
 test "a load is logged, is seen by other shells, and outlasts its connection" with scenarios {
@@ -253,13 +256,30 @@ test "a text with a control character is refused, so that show never sends one" 
   })
 }
 
-test "the base may have control characters in its comments and between its words" with scenarios {
-  scenarios.run(
-    main,
-    settings: ["--listen", "127.0.0.1:8090", "--base", "board.dts"],
-    files: [("board.dts", "// \u{1b}[2J\r\n/\u{c}\{ };\r".bytes)],
-    () => { expect send("a", "dump\n") == "ok\n/ \{\n};\n.\n" },
+const commented_board = "// Example board\n" + board_source.utf8_lossy()
+
+test "a base with a control character stops the server from starting" with scenarios {
+  (source, place) = each(
+    (commented_board.replace("\n", "\r"), "line 1, column 17"),
+    ("/ \{\r\n// note\ra \{ };\r\n};\r\n", "line 2, column 8"),
+    ("// \u{1b}[2J\r\n/\u{c}\{ };\r", "line 1, column 4"),
+    ("/ \{ };\r\r\n", "line 1, column 7"),
+    ("/ \{ };\r", "line 1, column 7"),
   )
+  expect_refused_base(source, "remove this control character, on {place}")
+}
+
+test "the base may have CR LF line endings" with scenarios {
+  with_base(commented_board.replace("\n", each("\n", "\r\n")), () => {
+    expect flat(send("a", "dump\n"))
+      == `ok / { model = "Example board"; soc { `
+        + `gpio0: gpio@1000 { gpio-controller; #gpio-cells = <0x2>; }; `
+        + `i2c0: i2c@2000 { status = "disabled"; }; }; }; .`
+  })
+}
+
+test "the base may be blank" with scenarios {
+  with_base(each("", " \t\r\n"), () => { expect send("a", "dump\n") == "ok\n/ \{\n};\n.\n" })
 }
 
 test "why counts the references that it doesn't spell out" with scenarios {
@@ -511,14 +531,9 @@ test "a path in a string needn't lead anywhere" with scenarios {
 }
 
 test "the base may point at a node by its path" with scenarios {
-  scenarios.run(
-    main,
-    settings: ["--listen", "127.0.0.1:8090", "--base", "board.dts"],
-    files: [("board.dts", `/ { aliases { serial0 = &{/uart}; }; uart { }; };`.bytes)],
-    () => {
-      expect flat(send("a", "dump /aliases\n")) == `ok aliases { serial0 = &{/uart}; }; .`
-    },
-  )
+  with_base(`/ { aliases { serial0 = &{/uart}; }; uart { }; };`, () => {
+    expect flat(send("a", "dump /aliases\n")) == `ok aliases { serial0 = &{/uart}; }; .`
+  })
 }
 
 test "a replace may put a path in place of a label" with scenarios {
