@@ -269,6 +269,41 @@ test "a base with a control character stops the server from starting" with scena
   expect_refused_base(source, "remove this control character, on {place}")
 }
 
+// What may come between the words of a text, and characters that an editor could take for that.
+const gap_pieces: List<Text> = [
+  " ",
+  "\t",
+  "\n",
+  "\r\n",
+  "\r",
+  "\u{c}",
+  "\u{85}",
+  "\u{2028}",
+  "//",
+  "/*",
+  "*/",
+  "a \{ };",
+]
+
+test "a text does the same as the base as it does when it's sent" (picks: List<u8>) with scenarios {
+  gap = picks.map(pick => gap_pieces[Int(pick) % gap_pieces.size]).join("")
+  source = "/ \{ {gap}\n};\n"
+
+  var reply = "", tree = ""
+  with_base("", () => {
+    reply = send("a", "load a\n{source}.\n")
+    tree = send("a", "dump\n")
+  })
+
+  match reply.cut('\n').0.strip_prefix("refused: ") {
+    some(refusal) => {
+      (place, reason) = refusal.cut_text(": ")
+      expect_refused_base(source, "{reason else panic("it's a syntax error")}, on {place}")
+    }
+    none => with_base(source, () => { expect send("a", "dump\n") == tree })
+  }
+}
+
 test "the base may have CR LF line endings" with scenarios {
   with_base(commented_board.replace("\n", each("\n", "\r\n")), () => {
     expect flat(send("a", "dump\n"))

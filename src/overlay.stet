@@ -11,7 +11,10 @@ import ./value { Value }
 
 pub const max_source_size = 1 << 20
 
-pub data Overlay { source: Text, fragments: List<Fragment> }
+pub type Overlay { pub readonly source: Text, pub readonly fragments: List<Fragment> }
+  // `show` passes the text on to other people's terminals. And an editor may break a line at a
+  // character where a `//` comment doesn't end, so that what looks like a node would be lost.
+  claim is_safe_to_show(@source)
 
 // What an overlay does to one node that already exists, and below it.
 pub data Fragment { target: Target, block: Block }
