@@ -1,10 +1,7 @@
 # Notes
 
 ## Open questions about the spec
-- **Is a text "otherwise well formed" if an escape character stands between two of its words?** That
-  was already a syntax error, such as `expected a property, a node or }`. For now the reason is
-  `remove this control character` whenever the text would be well formed with a tab in place of each
-  such character. Any other text keeps the reason that it had.
+None.
 
 ## Rules that must always hold
 1. I can't unload an overlay while a later one references its labels or nodes, and otherwise I can.
@@ -23,6 +20,7 @@
 10. An overlay that points at a node by its path loads, and the dump shows the path as I wrote it.
 11. Apart from a line feed or a tab, `show` never sends me a character that a string can't hold.
 12. A blank text never loads or replaces an overlay.
+13. The server never starts on a base that has a character which a sent text can't have.
 
 ## Other rules
 - An overlay belongs to the board, and stays loaded when its shell disconnects. One whose closing `.`
@@ -47,6 +45,8 @@
   breaking later overlays. A name that no overlay could have is just an unknown one.
 - A load of a blank text is refused for that before a full board or a name that's taken, but after a
   name that isn't valid.
+- The reason is `remove this control character` when the text would be well formed with a tab in
+  place of each one. Any other text keeps its own reason. That goes for the base too.
 - If a later overlay would lose both the label and the node in `cam: camera@10 { };`, the reason names
   the label.
 - The log has the first line of a refusal. For a replace, that names every broken overlay.

@@ -76,8 +76,9 @@ Overlays and the base tree are written in a subset of devicetree source, as in e
 - Comments, `/dts-v1/;` and `/plugin/;` are allowed. Deletions, includes, macros, expressions,
   `/bits/` and `__overlay__` nodes are refused.
 - A string can't hold a control character, a line separator or a mark that changes the direction of
-  text. `load` and `replace` refuse those in comments and between words too, apart from tabs and line
-  endings (LF or CR LF), so that `show` can't send one to a terminal. The base isn't checked for that.
+  text. Those are refused in comments and between words too, apart from tabs and line endings (LF or
+  CR LF), so that `show` can't send one to a terminal and a lone CR can't hide a node in a comment.
+  One in the base stops the server with exit code 2.
 
 An overlay *references* each label that it names and the node which has that label, each node on a
 path that it gives, for a fragment or in a value, and each existing node that it opens with
@@ -140,12 +141,13 @@ Proved:
   same. A request that's refused, gets an error or only looks changes nothing. If your connection
   drops before the reply arrives, the change may or may not have been made.
 - Working out a load, a replace or an unload can't panic.
-- The text that the parser keeps for `show` has no control character but tabs and line feeds.
+- No text that the parser accepts, for the base or for an overlay, has a control character but tabs
+  and line feeds.
 
 Only tested:
 - Parsing commands and overlays, reading the base, and the limits on an overlay's name and text.
-- That a text with a control character is refused, and that `show` sends just the text that the
-  parser kept.
+- That only CR LF becomes LF on the way to the parser, the reason that's given for a control
+  character, and that `show` sends just the text that the parser kept.
 - The text of `dump`, `list`, `show` and `why`, including the order of a dump, and the reasons that are
   given for a refused load or replace, or for each broken overlay. The lookups behind `dump` and `why`
   are proved, but not how they're written out. Whole replies are compared with a plain model's over

@@ -45,7 +45,7 @@ fn main() {
 fn read_base(file: cli.File) -> Tree {
   Tree.new().with_overlay(
     base_layer,
-    overlay.parse(io.read_text(file.path(), overlay.max_source_size)),
+    overlay.parse(io.read_text(file.path(), overlay.max_source_size).replace("\r\n", "\n")),
   ) catch e {
     fail config.exit_error(2, "can't use {file} as the base tree: {e}")
   }

@@ -34,28 +34,11 @@ pub fn Overlay.is_blank(self) -> Bool { @source.trim_chars(blanks).is_empty() }
 
 const blanks = ascii_set(" \t\r\n")
 
+// Reads the base or a text that a shell sent. Each CR LF has to have become an LF by now.
 pub fn parse(text: Str) -> Overlay fails scan.ParseError {
   claim if succeeds { result.source == text }
 
-  var input = scan.new(text, scan.Comments { line: "//", open: "/*", close: "*/" })
-  while input.eat_token("/dts-v1/") or input.eat_token("/plugin/") { input.expect_token(";") }
-
-  var fragments = List<Fragment>()
-  while input.skip_to_token() is not none {
-    labels = parse_labels(edit input)
-    target = parse_fragment_target(edit input)
-    block = parse_block(edit input, labels, 0)
-    fragments.push(Fragment { target, block })
-  }
-
-  Overlay { source: text, fragments }
-}
-
-// Reads a text that a shell sent, which `show` will pass on to other people's terminals.
-pub fn parse_sent(text: Str) -> Overlay fails scan.ParseError {
-  claim if succeeds { is_safe_to_show(result.source) }
-
-  first = find_control(text) else return parse(text)
+  first = find_control(text) else return Overlay { source: text, fragments: parse_fragments(text) }
 
   // Any other mistake comes first. A tab may stand in a comment or between words, and nowhere else.
   var tabbed = ""
@@ -63,7 +46,7 @@ pub fn parse_sent(text: Str) -> Overlay fails scan.ParseError {
     tabbed.push_char(if is_control(char) { '\t' } else { char })
   }
 
-  _ = parse(tabbed) catch _ { parse(text) }
+  _ = parse_fragments(tabbed) catch _ { parse_fragments(text) }
   fail scan.new(text).error_at(first, "remove this control character")
 }
 
@@ -90,6 +73,21 @@ fn find_control(text: Str) -> Size? {
 
 // A CR LF has become an LF by now, so a CR that's left isn't part of a line ending.
 fn is_control(char: Char) -> Bool { char.is_unsafe_to_print() and char is not '\n' | '\t' }
+
+fn parse_fragments(text: Str) -> List<Fragment> {
+  var input = scan.new(text, scan.Comments { line: "//", open: "/*", close: "*/" })
+  while input.eat_token("/dts-v1/") or input.eat_token("/plugin/") { input.expect_token(";") }
+
+  var fragments = List<Fragment>()
+  while input.skip_to_token() is not none {
+    labels = parse_labels(edit input)
+    target = parse_fragment_target(edit input)
+    block = parse_block(edit input, labels, 0)
+    fragments.push(Fragment { target, block })
+  }
+
+  fragments
+}
 
 fn parse_fragment_target(edit input: Scanner) -> Target {
   reject_unsupported(edit input)

@@ -71,12 +71,12 @@ test "names and nesting have limits" {
   expect complaint("&\{{"/a".repeat(33)}} \{ };") == "1:3 expected a path"
 }
 
-fn complaint_if_sent(text: Str) -> Text {
-  _ = parse_sent(text) catch e { return "{e.line}:{e.column} {e.message}" }
+fn syntax_complaint(text: Str) -> Text {
+  _ = parse_fragments(text) catch e { return "{e.line}:{e.column} {e.message}" }
   "none"
 }
 
-test "a sent text is refused at its first control character, in a comment or between words" {
+test "a text is refused at its first control character, in a comment or between words" {
   control =
     each("\u{0}", "\u{b}", "\u{c}", "\r", "\u{1b}", "\u{7f}", "\u{9b}", "\u{2028}", "\u{202e}")
   (source, place) = each(
@@ -86,10 +86,10 @@ test "a sent text is refused at its first control character, in a comment or bet
     (`/ { p^= <1^2>; }; // ^`, "1:6"),
     ("/ \{ };^\n", "1:7"),
   )
-  expect complaint_if_sent(source.replace("^", control)) == "{place} remove this control character"
+  expect complaint(source.replace("^", control)) == "{place} remove this control character"
 }
 
-test "a sent text that has another mistake is refused for that" {
+test "a text that has another mistake is refused for that" {
   source = each(
     "// ^\n/ \{ = };",
     `/ { = }; // ^`,
@@ -99,14 +99,14 @@ test "a sent text that has another mistake is refused for that" {
     `/ { p = &{/a^}; };`,
     `/* ^`,
   ).replace("^", each("\r", "\u{1b}"))
-  expect complaint_if_sent(source) == complaint(source) and complaint(source) != "none"
+  expect complaint(source) == syntax_complaint(source) and complaint(source) != "none"
 }
 
-test "a sent comment may have just what a string may, and tabs and line feeds" {
+test "a comment may have just what a string may, and tabs and line feeds" {
   for code in 0..0x3000 {
     char = Char.of(u32(code)) else panic("these are all characters")
-    fits_string = complaint("/ \{ p = \"\\{char}\"; };") == "none"
-    expect (complaint_if_sent("/* {char} */") == "none") == (fits_string or char is '\t' | '\n')
+    fits_string = syntax_complaint("/ \{ p = \"\\{char}\"; };") == "none"
+    expect (complaint("/* {char} */") == "none") == (fits_string or char is '\t' | '\n')
   }
 }
 
@@ -143,5 +143,5 @@ test "no run of tokens makes the parser panic" (picks: List<u8>) {
   text = picks.map(pick => tokens[Int(pick) % tokens.size]).join("")
   source = each("", "/ \{ ", "/ \{ a = ") + text
   _ = complaint(source)
-  _ = complaint_if_sent(source)
+  _ = syntax_complaint(source)
 }

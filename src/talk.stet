@@ -72,7 +72,7 @@ fn submit_text(edit connection: listener.Connection, command: TextCommand, name:
   source = bytes.utf8() else return refuse_text(command, name, "the overlay isn't UTF-8")
 
   // A parsed overlay can take dozens of times the memory of its text.
-  contents = tasks.isolated(() => Frozen.of(overlay.parse_sent(source))) catch e {
+  contents = tasks.isolated(() => Frozen.of(overlay.parse(source))) catch e {
     return match e {
       scan.ParseError(mistake) => refuse_text(
         command,

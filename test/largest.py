@@ -220,6 +220,18 @@ def control_characters(shell):
     assert shell.load("a", "\x1b" * (MAX_SOURCE - 1)) == refusal(1)
 
 
+def control_character_in_base():
+    """The largest base, with CR LF line endings, has a lone CR at its very end."""
+    source = many_nodes("base").rstrip()
+    line_count = (MAX_SOURCE - 1 - len(source)) // 2
+    with open("stray.dts", "w", newline="") as base:
+        base.write((source + "\r\n" * line_count).rjust(MAX_SOURCE - 1) + "\r")
+    command = [os.environ["PROGRAM"], "--listen", f"127.0.0.1:{PORT}", "--base", "stray.dts"]
+    server = subprocess.run(command, capture_output=True, text=True, timeout=120)
+    assert server.returncode == 2
+    assert f"remove this control character, on line {line_count + 1}, column 1" in server.stderr
+
+
 def most_sent_ahead(shell):
     """Sends 16 MiB behind a dump that's too large for the sockets' buffers."""
     for name in "abcd":
@@ -299,6 +311,7 @@ run(replace_on_full_board, options=["--base", "bus.dts"])
 run(longest_values)
 run(most_paths)
 run(control_characters)
+control_character_in_base()
 run(most_sent_ahead, options=["--base", "base.dts"])
 run(no_memory_to_parse, settings=[("STET_MEMORY", "60M")])
 
