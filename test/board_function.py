@@ -1,0 +1,78 @@
+#!/usr/bin/env python3
+"""Runs the `board` function, as README.md gives it, with a reader that pauses.
+
+The pauses only outlast the server's time limits if slow/board_function.sh passes --long-pauses.
+"""
+import os
+import pathlib
+import re
+import subprocess
+import sys
+import time
+
+PORT = int(os.environ["PORT"])
+README = (pathlib.Path(__file__).resolve().parent.parent / "README.md").read_text()
+FUNCTION = re.search(r"^    board\(\) .*?\n\n", README, re.MULTILINE | re.DOTALL)[0]
+OK = b"ok\n.\n"
+
+# How long to wait for something that takes a moment, if it happens at all.
+PATIENCE = 30
+
+
+def start_board(port):
+    script = FUNCTION.replace("/9000", f"/{port}") + "board"
+    return subprocess.Popen(["bash", "-c", script], stdin=subprocess.PIPE, stdout=subprocess.PIPE)
+
+
+def board(commands):
+    output, _ = start_board(PORT).communicate(commands, timeout=PATIENCE)
+    return output
+
+
+def load_nodes(name, count):
+    nodes = "".join(f"d{number} {{ r = <1 1 1 1 1 1 1 1>; }};" for number in range(count))
+    assert board(f"load {name}\n/ {{ {name} {{ {nodes} }}; }};\n.\n".encode()) == OK + OK
+
+
+def start_sending(commands):
+    shell = start_board(PORT)
+    shell.stdin.write(commands)
+    shell.stdin.close()
+    return shell
+
+
+def dumps_are_taken_before_they_are_read():
+    """The server would drop a shell that took a minute to get to the last command."""
+    load_nodes("big", 2000)
+    dumps = b"dump /big\n" * 200
+    expected = board(dumps)
+    shell = start_sending(dumps + b"unload big\n")
+    deadline = time.monotonic() + PATIENCE
+    while board(b"list\n") != OK + OK:
+        assert time.monotonic() < deadline, "the server is still waiting for the reader"
+        time.sleep(0.1)
+    assert shell.stdout.read() == expected + OK and shell.wait() == 0
+
+
+def long_pauses():
+    """The larger reply would meet the server's limit, and the smaller one the system's."""
+    load_nodes("big", 25_000)
+    load_nodes("ordinary", 4200)
+    readers = [(b"dump /big\n" * 4, 100), (b"dump /ordinary\n", 480)]
+    shells = [start_sending(commands) for commands, _ in readers]
+    start = time.monotonic()
+    for shell, (commands, pause) in zip(shells, readers):
+        time.sleep(start + pause - time.monotonic())
+        assert shell.stdout.read() == board(commands) and shell.wait() == 0
+
+
+command = [os.environ["PROGRAM"], "--listen", f"127.0.0.1:{PORT}"]
+server = subprocess.Popen(command, stdout=subprocess.PIPE)
+try:
+    assert server.stdout.readline().startswith(b"listening")
+    dumps_are_taken_before_they_are_read()
+    if "--long-pauses" in sys.argv:
+        long_pauses()
+finally:
+    server.kill()
+    server.wait()
