@@ -3,9 +3,12 @@
 
 The pauses only outlast the server's time limits if slow/board_function.sh passes --long-pauses.
 """
+import itertools
 import os
 import pathlib
 import re
+import socket
+import struct
 import subprocess
 import sys
 import time
@@ -54,6 +57,45 @@ def dumps_are_taken_before_they_are_read():
     assert shell.stdout.read() == expected + OK and shell.wait() == 0
 
 
+def connect_to_stand_in():
+    """Returns a shell, and the server's end of its connection."""
+    with socket.create_server(("127.0.0.1", 0)) as listener:
+        listener.settimeout(PATIENCE)
+        shell = start_board(listener.getsockname()[1])
+        connection, _ = listener.accept()
+    connection.settimeout(PATIENCE)
+    return shell, connection
+
+
+def replies_wait_for_nobody(size, is_typing):
+    """Every byte leaves the connection while the reader, and maybe the writer, does nothing.
+
+    Then no time limit can matter, whether it's the server's or the system's.
+    """
+    lines = "\t\\n %s $é *\n\n".encode()  # A shell mustn't interpret any of this.
+    replies = b"ok\n" + lines * (size // len(lines)) + b".\n" + OK
+    shell, connection = connect_to_stand_in()
+    with connection:
+        if not is_typing:
+            shell.stdin.close()
+        connection.sendall(replies)
+        connection.shutdown(socket.SHUT_WR)
+        shell.stdin.close()
+        assert connection.makefile("rb").read() == b"quit\n"
+    assert shell.stdout.read() == replies and shell.wait() == 0
+
+
+def lost_connection_is_a_failure():
+    """What did arrive is still printed."""
+    shell, connection = connect_to_stand_in()
+    shell.stdin.close()
+    assert connection.makefile("rb").readline() == b"quit\n"
+    connection.sendall(OK)
+    connection.setsockopt(socket.SOL_SOCKET, socket.SO_LINGER, struct.pack("ii", 1, 0))
+    connection.close()
+    assert shell.stdout.read() == OK and shell.wait() != 0
+
+
 def long_pauses():
     """The larger reply would meet the server's limit, and the smaller one the system's."""
     load_nodes("big", 25_000)
@@ -65,6 +107,10 @@ def long_pauses():
         time.sleep(start + pause - time.monotonic())
         assert shell.stdout.read() == board(commands) and shell.wait() == 0
 
+
+for size, is_typing in itertools.product([0, 70_000, 230_746, 4_800_000, 95_000_000], [False, True]):
+    replies_wait_for_nobody(size, is_typing)
+lost_connection_is_a_failure()
 
 command = [os.environ["PROGRAM"], "--listen", f"127.0.0.1:{PORT}"]
 server = subprocess.Popen(command, stdout=subprocess.PIPE)
