@@ -15,7 +15,12 @@ logged to standard error.
 
 Any program that sends lines over TCP is a client. In bash:
 
-    board() { ( exec 3<>/dev/tcp/127.0.0.1/9000; { cat; echo quit; } >&3; cat <&3 ) }
+    board() {
+      local replies status=0
+      replies=$(mktemp) || return
+      ( exec 3<>/dev/tcp/127.0.0.1/9000 && { cat; echo quit; } >&3 | cat <&3 ) >|"$replies" || status=$?
+      { rm -f "$replies"; cat; } <"$replies" && return $status
+    }
 
     { echo load sensor; cat examples/sensor.dtso; printf '\n.\n'; } | board
     board <<'END'
@@ -38,6 +43,14 @@ The second call prints a reply for each command, and one for `quit`:
     .
     ok
     .
+
+`board` takes all the replies into a temporary file before it prints any, so a pager can pause for as
+long as it likes.
+
+**If you write your own client, read each reply as it arrives, and within a minute.** The server drops
+a client that reads nothing of a large reply for a minute, and the rest is lost. It only sees progress
+in steps of up to about 360 KB, so read at least that much a minute. A smaller reply that's left unread
+can be cut off too, some minutes after a `quit`.
 
 ## Commands
 
@@ -91,8 +104,8 @@ keep the overlay that added /uart from being unloaded. Write `serial0 = &{/uart}
 An overlay or the base may have 1 MiB of text. Up to 1,000 overlays, with 4 MiB in all, may be
 loaded. Nodes go 32 deep, and names have up to 128 characters. Each change copies or rebuilds the
 tree, which takes about 0.2 s for 70,000 nodes. At the limits, a tree of 1,280,000 nodes took up to
-2.6 s for a command, and about 1.5 GB. A dump can be 95 MB, which the server holds until it's read. A
-replace takes up to about three times as long as an unload, however many overlays it would break.
+2.6 s for a command, and about 1.5 GB. A dump can be 95 MB. A replace takes up to about three times as
+long as an unload, however many overlays it would break.
 
 ## Replacing an overlay
 
@@ -156,6 +169,8 @@ Only tested:
   that work at once are checked against the same model (src/main.tests).
 - That a shell which sends many commands at once gets each reply when it's ready.
 - The log, timeouts and shutdown.
+- That `board`, as it's given above, takes in every reply while its reader pauses
+  (test/board_function.py). slow/board_function.sh pauses for up to eight minutes.
 - The largest inputs and running out of memory, on the built server (test/largest.py).
   slow/largest.sh adds trees with many more nodes, and times a replace against an unload.
   src/owner.tests stops a request with a panic.

@@ -2,7 +2,7 @@
 // race can be repeated.
 import concurrency_check { Timing }
 import random
-import server/scenarios { checkpoint, close, send_sigterm, write_bytes }
+import server/scenarios { checkpoint, close, send_sigterm, write_bytes, write_bytes_until }
 import ./helpers { flat }
 import ./model { Model, Step }
 
@@ -658,6 +658,17 @@ test "a silent shell is dropped after an hour, or five minutes into a load" with
     expect not write_bytes("a", "", limit - 10s).is_closed()
     expect write_bytes("a", "", 20s).is_closed()
     expect send("b", "list\n") == ok
+  })
+}
+
+test "a shell has a minute to start reading a large reply" with scenarios {
+  (pause, is_whole) = each((50s, true), (70s, false))
+  with_server(() => {
+    expect load("a", "large", "/ \{ firmware = \"{"x".repeat(500_000)}\"; };") == ok
+    tree = send("a", "dump\n")
+    expect write_bytes_until("a", "dump\n", 0s, _ => true).bytes().is_empty()
+    _ = write_bytes("b", "", pause)
+    expect (send("a", "") == tree) == is_whole
   })
 }
 
