@@ -113,6 +113,10 @@ A replaced overlay keeps its place, so its new text sees only the base and earli
 overlays' values still win. A label may move to another node, and later overlays follow it. References
 are worked out afresh, and the limits count the new text instead of the old.
 
+**The last accepted replace wins, whole.** If you and a colleague each `show` an overlay, edit it and
+replace it, you both get `ok`, and the first edit is lost without a warning. So keep each person's
+changes in a separate overlay.
+
 A replace is refused if it would break a later overlay. Those are tried in order, each without the
 broken ones before it. One is broken if it could no longer load, or if at some `name { };` or `label:`
 it would now add a node or a label where it used to find another's. The reply names them all:

@@ -495,6 +495,20 @@ test "one shell can send back the text that another shell's replace left" with s
   })
 }
 
+test "of two shells that edit one overlay, the last to replace it wins, whole" with scenarios {
+  with_server(() => {
+    expect load("a", "t", `/{x=<1>;y=<1>;};`) == ok
+    for shell in ["a", "b"] {
+      expect send(shell, "show t\n") == "ok\n/\{x=<1>;y=<1>;};\n.\n"
+    }
+
+    expect replace_with("a", "t", `/{x=<2>;y=<1>;};`) == ok
+    expect replace_with("b", "t", `/{x=<1>;y=<2>;};`) == ok
+    expect send("a", "show t\n") == "ok\n/\{x=<1>;y=<2>;};\n.\n"
+    expect flat(send("a", "dump\n")).contains("x = <0x1>; y = <0x2>;")
+  })
+}
+
 test "an unfinished replace leaves the old text in place" with scenarios {
   with_camera(() => {
     before = send("b", "dump\nshow cam\n")
