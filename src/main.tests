@@ -146,6 +146,24 @@ test "a refused load says why, is logged, and changes nothing" with scenarios {
   })
 }
 
+test "a comment that never ends is refused where it starts" with scenarios {
+  unclosed = "a comment isn't closed"
+  (source, place, reason) = each(
+    ("&i2c0 \{ status = \"okay\"; };\n/* the fan", "line 2, column 1", unclosed),
+    (`&i2c0 { reg = <1 /* two`, "line 1, column 18", unclosed),
+    (`/ { p = ; }; /* x`, "line 1, column 9", `expected a "string", <cells>, [bytes] or a &label`),
+  )
+  with_server(() => {
+    expect load("a", "m", source) == "refused: {place}: {reason}\n.\n"
+  })
+
+  expect_refused_base(source, "{reason.replace("\"", "\\\"")}, on {place}")
+}
+
+test "no comment starts in a string or in another comment" with scenarios {
+  with_server(() => { expect load("a", "m", `/ { p = "/* x"; }; // /* y`) == ok })
+}
+
 test "an overlay that isn't UTF-8 is refused" with scenarios {
   command = each("load", "replace")
   with_server(() => {
