@@ -37,6 +37,40 @@ test "a mistake is reported at its line and column" {
   expect complaint(`/ { }`).starts_with("1:6 expected")
 }
 
+const every_construct =
+  `/dts-v1/;/plugin/; a:b:/{f; c:d:n@1{p="s t",<1 0x2&a&{/n@1}>,[00 0102],&b,&{/};`
+    + `m{};};}; &a{}; e:&{/n@1/m} {};`
+
+// A comment may start wherever a closed one would make no difference.
+test "an unclosed comment is named, wherever a comment may start" {
+  expected = parse(every_construct).fragments
+  var tried = 0
+  for at in 0..=every_construct.size {
+    (before, after) = (every_construct[..at], every_construct[at..])
+    closed = parse("{before}/**/{after}") catch _ { continue }
+    if closed.fragments != expected { continue }
+
+    tried += 1
+    for opening in ["/*", "/*/", "/* é\n* /"] {
+      expect complaint(before + opening + after) == "1:{at + 1} a comment isn't closed"
+    }
+  }
+
+  expect tried >= 50
+}
+
+test "a mistake comes before an unclosed comment that follows it, or that can't start there" {
+  (source, reason) = each(
+    (`/ { p = <08/* x`, "1:10 expected a 32-bit number, a &label or >"),
+    (`/ { p = [0/* x`, "1:10 expected pairs of hex digits or ]"),
+    (`/ { 1a: /* x`, "1:5 that isn't a valid label"),
+    (`/ { p = &/* x`, "1:10 expected a label after &"),
+    (`&{/* x`, "1:3 expected a path"),
+    (`/ { p = "/* x`, "1:14 the string isn't closed"),
+  )
+  expect complaint(source) == reason
+}
+
 test "a name that only starts like an include isn't one" {
   expect complaint(`/ { #include-cells = <1>; };`) == "none"
   expect complaint(`/ { #include "a.dtsi" };`) == "1:5 #include isn't supported"
