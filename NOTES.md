@@ -47,6 +47,8 @@ None.
   name that isn't valid.
 - The reason is `remove this control character` when the text would be well formed with a tab in
   place of each one. Any other text keeps its own reason. That goes for the base too.
+- A comment that never ends gets `a comment isn't closed`, at its `/*`, unless there's an earlier
+  mistake. No comment starts in a string, in a path or just after an `&`.
 - If a later overlay would lose both the label and the node in `cam: camera@10 { };`, the reason names
   the label.
 - The log has the first line of a refusal. For a replace, that names every broken overlay.

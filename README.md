@@ -188,6 +188,6 @@ Only tested:
 | board.stet | the loaded overlays, and the rules for loading, replacing and unloading |
 | tree.stet, dump.stet | the tree, how an overlay is applied to it, and how it's printed |
 | tree_reapply.stet | how a replace tries each later overlay, and takes a broken one out again |
-| overlay.stet, value.stet, target.stet, names.stet | the source language |
+| overlay.stet, value.stet, target.stet, names.stet, comments.stet | the source language |
 | history.stet | what overlays mean, for the proofs; none of it runs |
 | tree_terms.stet, history_lemmas.stet, reapply_lemmas.stet, board_lemmas.stet | the proofs' terms and lemmas |

@@ -21,7 +21,7 @@ fn expect_refused_base(source: [u8], reason: Str) {
   scenarios.run(main, autostart: false, files: [("board.dts", source)], () => {
     since = checkpoint()
     scenarios.start(settings)
-    expect since.exit_codes() == [2] and since.was_logged(reason)
+    expect since.exit_codes() == [2] and since.was_logged(reason.replace("\"", `\x22`))
   })
 }
 
@@ -157,7 +157,7 @@ test "a comment that never ends is refused where it starts" with scenarios {
     expect load("a", "m", source) == "refused: {place}: {reason}\n.\n"
   })
 
-  expect_refused_base(source, "{reason.replace("\"", "\\\"")}, on {place}")
+  expect_refused_base(source, "{reason}, on {place}")
 }
 
 test "no comment starts in a string or in another comment" with scenarios {

@@ -5,6 +5,7 @@
 //       temp: sensor@48 { reg = <0x48>; interrupt-parent = <&gpio0>; };
 //     };
 import scan { Scanner }
+import ./comments
 import ./names { name_bytes }
 import ./target { Target, max_node_depth, parse_reference }
 import ./value { Value }
@@ -75,7 +76,7 @@ fn find_control(text: Str) -> Size? {
 fn is_control(char: Char) -> Bool { char.is_unsafe_to_print() and char is not '\n' | '\t' }
 
 fn parse_fragments(text: Str) -> List<Fragment> {
-  var input = scan.new(text, scan.Comments { line: "//", open: "/*", close: "*/" })
+  var input = scan.new(text, comments.syntax)
   while input.eat_token("/dts-v1/") or input.eat_token("/plugin/") { input.expect_token(";") }
 
   var fragments = List<Fragment>()
@@ -100,7 +101,7 @@ fn parse_fragment_target(edit input: Scanner) -> Target {
 fn parse_labels(edit input: Scanner) -> List<Text> {
   var labels = List<Text>()
   loop {
-    _ = input.skip_to_token()
+    comments.skip(edit input)
     var ahead = copy input
     word: Text = ahead.eat_while(name_bytes)
     if not ahead.eat(":") { return labels }

@@ -1,6 +1,7 @@
 // A property's value, such as `"ti,tmp102"` or `<&gpio0 17 0>`, and how it's read and written.
 import codec
 import scan { Scanner }
+import ./comments
 import ./target { Target, parse_reference }
 
 pub type Cell = number(u32) | reference(Target)
@@ -84,6 +85,7 @@ pub fn parse(edit input: Scanner) -> Value {
 }
 
 fn parse_part(edit input: Scanner) -> Part {
+  comments.skip(edit input)
   if input.eat_token("\"") { return :string(parse_string(edit input)) }
   if input.eat_token("<") { return :cells(parse_cells(edit input)) }
   if input.eat_token("[") { return :bytes(parse_bytes(edit input)) }
@@ -114,6 +116,7 @@ const letters_and_digits = ascii_set_where(byte => byte.is_letter() or byte.is_d
 fn parse_cells(edit input: Scanner) -> List<Cell> {
   var cells = List<Cell>()
   while not input.eat_token(">") {
+    comments.skip(edit input)
     if input.eat("&") {
       cells.push(:reference(parse_reference(edit input)))
       continue
@@ -140,6 +143,7 @@ fn parse_number(word: Str) -> u32? {
 fn parse_bytes(edit input: Scanner) -> List<u8> {
   var bytes = List<u8>()
   while not input.eat_token("]") {
+    comments.skip(edit input)
     start = input.offset()
     digits = input.eat_while(letters_and_digits)
     if not digits.is_empty() and codec.from_hex(digits) is some(more) {

@@ -220,6 +220,17 @@ def control_characters(shell):
     assert shell.load("a", "\x1b" * (MAX_SOURCE - 1)) == refusal(1)
 
 
+def unclosed_comments(shell):
+    """Puts one at the very end of each dense text, and then sends nothing but their openings."""
+    def refusal(column):
+        return [f"refused: line 1, column {column}: a comment isn't closed"]
+
+    for start, item, end in DENSE_SHAPES:
+        source = padded(start + item * ((MAX_SOURCE - 30) // len(item)) + end)
+        assert shell.load("a", source[:-2] + "/*") == refusal(MAX_SOURCE - 2)
+    assert shell.load("a", "/* " * (MAX_SOURCE // 3)) == refusal(1)
+
+
 def control_character_in_base():
     """The largest base, with CR LF line endings, has a lone CR at its very end."""
     source = many_nodes("base").rstrip()
@@ -312,6 +323,7 @@ run(longest_values)
 run(most_paths)
 run(control_characters)
 control_character_in_base()
+run(unclosed_comments)
 run(most_sent_ahead, options=["--base", "base.dts"])
 run(no_memory_to_parse, settings=[("STET_MEMORY", "60M")])
 
