@@ -101,7 +101,8 @@ fn parse_fragment_target(edit input: Scanner) -> Target {
 fn parse_labels(edit input: Scanner) -> List<Text> {
   var labels = List<Text>()
   loop {
-    comments.skip(edit input)
+    _ = input.skip_to_token()
+    comments.reject_unclosed(input)
     var ahead = copy input
     word: Text = ahead.eat_while(name_bytes)
     if not ahead.eat(":") { return labels }

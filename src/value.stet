@@ -85,11 +85,11 @@ pub fn parse(edit input: Scanner) -> Value {
 }
 
 fn parse_part(edit input: Scanner) -> Part {
-  comments.skip(edit input)
   if input.eat_token("\"") { return :string(parse_string(edit input)) }
   if input.eat_token("<") { return :cells(parse_cells(edit input)) }
   if input.eat_token("[") { return :bytes(parse_bytes(edit input)) }
   if input.eat_token("&") { return :reference(parse_reference(edit input)) }
+  comments.reject_unclosed(input)
   fail input.error("expected a \"string\", <cells>, [bytes] or a &label")
 }
 
@@ -116,7 +116,7 @@ const letters_and_digits = ascii_set_where(byte => byte.is_letter() or byte.is_d
 fn parse_cells(edit input: Scanner) -> List<Cell> {
   var cells = List<Cell>()
   while not input.eat_token(">") {
-    comments.skip(edit input)
+    comments.reject_unclosed(input)
     if input.eat("&") {
       cells.push(:reference(parse_reference(edit input)))
       continue
@@ -143,7 +143,7 @@ fn parse_number(word: Str) -> u32? {
 fn parse_bytes(edit input: Scanner) -> List<u8> {
   var bytes = List<u8>()
   while not input.eat_token("]") {
-    comments.skip(edit input)
+    comments.reject_unclosed(input)
     start = input.offset()
     digits = input.eat_while(letters_and_digits)
     if not digits.is_empty() and codec.from_hex(digits) is some(more) {
