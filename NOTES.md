@@ -15,8 +15,8 @@ None.
    between a replaced overlay's old text and its new.
 8. After a replace, the tree, and what I may unload, are just what loading all the overlays in their
    order, with the new text for the old, would give.
-9. My replace is accepted exactly when the new text fits, loads in its place and breaks no later
-   overlay. A refusal over later overlays names exactly the broken ones.
+9. My replace is accepted exactly when the new text isn't blank, fits, loads in its place and breaks
+   no later overlay. A refusal over later overlays names exactly the broken ones.
 10. An overlay that points at a node by its path loads, and the dump shows the path as I wrote it.
 11. Apart from a line feed or a tab, `show` never sends me a character that a string can't hold.
 12. A blank text never loads or replaces an overlay.
