@@ -21,7 +21,7 @@ fn expect_refused_base(source: [u8], reason: Str) {
   scenarios.run(main, autostart: false, files: [("board.dts", source)], () => {
     since = checkpoint()
     scenarios.start(settings)
-    expect since.exit_codes() == [2] and since.was_logged(reason.replace("\"", `\x22`))
+    expect since.exit_codes() == [2] and since.was_logged(as_logged(reason))
   })
 }
 
@@ -37,6 +37,28 @@ fn load(connection: Str, name: Str, source: Str) -> Text {
 fn replace_with(connection: Str, name: Str, source: Str) -> Text {
   send(connection, "replace {name}\n{source}\n.\n")
 }
+
+// All that a shell can see of the board.
+fn snapshot() -> Text {
+  listing = send("a", "list\n")
+  lines = listing.lines()
+  shows = lines[1..lines.size - 1].map(name => "show {name}\n").join("")
+  listing + send("a", "dump\n{shows}")
+}
+
+// The request is refused for this reason, the refusal is logged, and nothing changes.
+fn expect_refusal(request: Str, reason: Str) {
+  [command, name, ..] = request.words().list() else panic("the request names an overlay")
+  before = snapshot()
+  since = checkpoint()
+  expect send("a", request) == "refused: {reason}\n.\n"
+
+  headline = as_logged(reason.cut('\n').0)
+  expect since.was_logged("{command} refused overlay=\"{name}\" reason=\"{headline}\"")
+  expect snapshot() == before
+}
+
+fn as_logged(text: Str) -> Text { text.replace("\"", `\x22`) }
 
 const ok = "ok\n.\n"
 const sensor = `&i2c0 { status = "okay"; temp: sensor@48 { alert = <&gpio0 17>; }; };`
@@ -138,11 +160,7 @@ test "a refused load says why, is logged, and changes nothing" with scenarios {
   )
   with_server(() => {
     expect load("a", "sensor", sensor) == ok
-    before = send("a", "list\ndump\n")
-    since = checkpoint()
-    expect load("a", name, source) == "refused: {reason}\n.\n"
-    expect since.was_logged(`load refused overlay="` + name + `" reason="` + reason)
-    expect send("a", "list\ndump\n") == before
+    expect_refusal("load {name}\n{source}\n.\n", reason)
   })
 }
 
@@ -203,13 +221,7 @@ test "an unload is refused until the later overlays that reference it are gone" 
     expect load("b", "unrelated", `&gpio0 { used; };`) == ok
     expect load("c", "tuning", `&{/soc/i2c@2000/sensor@48} { rate = <4>; };`) == ok
 
-    before = send("a", "list\ndump\n")
-    since = checkpoint()
-    expect send("a", "unload sensor\n") == "refused: it's referenced by alarm, tuning\n.\n"
-    expect since.was_logged(
-      `unload refused overlay="sensor" reason="it's referenced by alarm, tuning"`
-    )
-    expect send("a", "list\ndump\n") == before
+    expect_refusal("unload sensor\n", "it's referenced by alarm, tuning")
     expect send("b", "why sensor\n").lines() == [
       "ok",
       "alarm references label temp",
@@ -218,6 +230,7 @@ test "an unload is refused until the later overlays that reference it are gone" 
       ".",
     ]
 
+    since = checkpoint()
     expect send("a", "unload alarm\nunload sensor\n")
       == ok + "refused: it's referenced by tuning\n.\n"
     expect send("a", "unload tuning\nwhy sensor\nunload sensor\nunload unrelated\n") == ok.repeat(4)
@@ -232,14 +245,10 @@ test "the log names every overlay that's in the way of an unload or a replace" w
     users: List<Text> = List.filled_by(60, number => "temperature-alarm-{number}")
     for user in users { expect load("a", user, `&temp { };`) == ok }
 
-    since = checkpoint()
-    reason = "it's referenced by {users.join(", ")}"
-    expect send("a", "unload sensor\n") == "refused: {reason}\n.\n"
-    expect since.was_logged("unload refused overlay=\"sensor\" reason=\"{reason}\"")
+    expect_refusal("unload sensor\n", "it's referenced by {users.join(", ")}")
 
-    headline = "it would break {users.join(", ")}"
-    expect replace_with("a", "sensor", "//").starts_with("refused: {headline}\n")
-    expect since.was_logged("replace refused overlay=\"sensor\" reason=\"{headline}\"")
+    reasons = users.map(user => "\n{user}: there is no node &temp").join("")
+    expect_refusal("replace sensor\n//\n.\n", "it would break {users.join(", ")}{reasons}")
   })
 }
 
@@ -399,18 +408,13 @@ test "a replace keeps its place and is logged, and later overlays follow its lab
 }
 
 test "a replace that would break later overlays names them, and changes nothing" with scenarios {
-  with_camera(() => {
-    before = send("a", "dump\nlist\nshow cam\n")
-    since = checkpoint()
-    expect replace_with("a", "cam", `&i2c0 { cam: camera@1a { }; };`).lines() == [
-      "refused: it would break isp, tune",
-      "isp: there is no node /soc/i2c@2000/camera@1a/port",
-      "tune: there is no node &link",
-      ".",
-    ]
-    expect since.was_logged(`replace refused overlay="cam" reason="it would break isp, tune"`)
-    expect send("a", "dump\nlist\nshow cam\n") == before
-  })
+  source = `&i2c0 { cam: camera@1a { }; };`
+  reason = """
+    it would break isp, tune
+    isp: there is no node /soc/i2c@2000/camera@1a/port
+    tune: there is no node &link
+    """
+  with_camera(() => expect_refusal("replace cam\n{source}\n.\n", reason))
 }
 
 test "a replace can break an overlay that gives a path, or whose label it takes" with scenarios {
@@ -436,11 +440,8 @@ test "a replace whose own text or name is wrong says why, and is logged" with sc
     ("nope", "/ \{\n= };", "line 2, column 1: expected a property, a node or }"),
   )
   with_camera(() => {
-    before = send("a", "dump\nshow cam\n")
-    since = checkpoint()
-    expect replace_with("a", name, source) == "refused: {reason}\n.\n"
-    expect since.was_logged("replace refused overlay=\"{name}\" reason=\"{reason}\"")
-    expect send("a", "list\ndump\nshow cam\n") == camera_list + before
+    expect_refusal("replace {name}\n{source}\n.\n", reason)
+    expect send("a", "list\n") == camera_list
     expect send("a", "show nope\n") == "error: no overlay of that name is loaded\n.\n"
   })
 }
@@ -460,14 +461,21 @@ test "after a replace, later values still win and references are worked out afre
   })
 }
 
-test "a repeated label has to stay, but an overlay may be emptied" with scenarios {
+test "a label that a later overlay repeats has to stay" with scenarios {
   with_camera(() => {
     expect load("a", "again", `&i2c0 { cam: camera@10 { }; };`) == ok
     expect send("a", "unload tune\nunload isp\n") == ok + ok
     expect replace_with("a", "cam", `&i2c0 { camera@10 { }; };`)
       == "refused: it would break again\nagain: there is no label cam\n.\n"
 
-    expect send("a", "unload again\nreplace cam\n// off\n.\n") == ok + ok
+    expect send("a", "unload again\n") == ok
+    expect replace_with("a", "cam", `&i2c0 { camera@10 { }; };`) == ok
+  })
+}
+
+test "an overlay may be emptied once those that built on it are gone" with scenarios {
+  with_camera(() => {
+    expect send("a", "unload tune\nunload isp\nreplace cam\n// off\n.\n") == ok.repeat(3)
     expect send("a", "list\nshow cam\n") == "ok\ncam\n.\nok\n// off\n.\n"
     emptied = send("a", "dump\n")
     expect send("a", "unload cam\ndump\n") == ok + emptied
@@ -482,12 +490,7 @@ test "a blank text neither loads nor replaces an overlay, and is logged" with sc
   lines = each("", "\n", " \t\r\n")
   with_server(() => {
     expect load("a", "alarm", alarm) == ok
-    before = send("a", "show alarm\ndump\nlist\n")
-    since = checkpoint()
-    reason = "the overlay has no text"
-    expect send("a", "{command} {name}\n{lines}.\n") == "refused: {reason}\n.\n"
-    expect since.was_logged("{command} refused overlay=\"{name}\" reason=\"{reason}\"")
-    expect send("a", "show alarm\ndump\nlist\n") == before
+    expect_refusal("{command} {name}\n{lines}.\n", "the overlay has no text")
   })
 }
 
@@ -637,24 +640,19 @@ test "shells that work at once get the replies of some one-at-a-time order" (see
     List.filled_by(12, _ => model.random_step(edit rng)) + [Step.list, :dump(:path([]))]
   })
 
-  scenarios.run(
-    main,
-    settings: ["--listen", "127.0.0.1:8090", "--base", "board.dts"],
-    files: [("board.dts", model.source_of(base).bytes)],
-    () => {
-      calls = concurrency_check.merge(tasks.map_index(3, i => {
-        scripts[i].map(
-          step => concurrency_check.call(step, Timing {}, each => send("shell-{i}", each.command()))
-        )
-      }))
+  with_base(model.source_of(base), () => {
+    calls = concurrency_check.merge(tasks.map_index(3, i => {
+      scripts[i].map(
+        step => concurrency_check.call(step, Timing {}, each => send("shell-{i}", each.command()))
+      )
+    }))
 
-      expect calls.all(call => call.result is not none)
-      expect concurrency_check.find_violation(Model { base }, calls, (edit state, call) => {
-        expected = state.reply(call.request) catch _ { return false }
-        call.result == expected
-      }) is none
-    },
-  )
+    expect calls.all(call => call.result is not none)
+    expect concurrency_check.find_violation(Model { base }, calls, (edit state, call) => {
+      expected = state.reply(call.request) catch _ { return false }
+      call.result == expected
+    }) is none
+  })
 }
 
 test "a shell may send all of its commands before it reads a large reply" with scenarios {
