@@ -6,35 +6,43 @@ import server/scenarios { checkpoint, close, send_sigterm, write_bytes, write_by
 import ./helpers { flat }
 import ./model { Model, Step }
 
-const board_source: [u8] = embed "../examples/board.dts"
-const sensor_source: [u8] = embed "../examples/sensor.dtso"
+pub const board_source: [u8] = embed "../examples/board.dts"
+
+pub const base_name = base_layer
+pub const sensor = `&i2c0 { status = "okay"; temp: sensor@48 { alert = <&gpio0 17>; }; };`
+pub const alarm = `/ { alarm { source = <&gpio0>; }; };`
+pub const moved_camera = `&i2c0 { cam: camera@1a { reg = <0x1a>; port { }; }; };`
+
+pub const ok = "ok\n.\n"
 
 const settings: List<Text> = ["--listen", "127.0.0.1:8090", "--base", "board.dts"]
 
-fn with_base(source: [u8], scenario: fn()) {
+pub fn with_base(source: [u8], scenario: fn()) {
   scenarios.run(main, settings: settings, files: [("board.dts", source)], scenario)
 }
 
-fn with_server(scenario: fn()) { with_base(board_source, scenario) }
+pub fn with_server(scenario: fn()) { with_base(board_source, scenario) }
 
-fn expect_refused_base(source: [u8], reason: Str) {
-  scenarios.run(main, autostart: false, files: [("board.dts", source)], () => {
-    since = checkpoint()
-    scenarios.start(settings)
-    expect since.exit_codes() == [2] and since.was_logged(as_logged(reason))
+// Starts a server with three overlays, each of which builds on the one before.
+pub fn with_camera(scenario: fn()) {
+  with_server(() => {
+    expect load("a", "cam", `&i2c0 { cam: camera@10 { reg = <0x10>; port { }; }; };`) == ok
+    expect load("a", "isp", `&cam { port { link: endpoint { }; }; };`) == ok
+    expect load("a", "tune", `&link { lanes = <2>; };`) == ok
+    scenario()
   })
 }
 
 // Sends text on the named connection, which stays open, and returns what arrives within a second.
-fn send(connection: Str, text: Str) -> Text {
+pub fn send(connection: Str, text: Str) -> Text {
   write_bytes(connection, text, 1s).bytes().utf8_lossy()
 }
 
-fn load(connection: Str, name: Str, source: Str) -> Text {
+pub fn load(connection: Str, name: Str, source: Str) -> Text {
   send(connection, "load {name}\n{source}\n.\n")
 }
 
-fn replace_with(connection: Str, name: Str, source: Str) -> Text {
+pub fn replace_with(connection: Str, name: Str, source: Str) -> Text {
   send(connection, "replace {name}\n{source}\n.\n")
 }
 
@@ -47,7 +55,7 @@ fn snapshot() -> Text {
 }
 
 // The request is refused for this reason, the refusal is logged, and nothing changes.
-fn expect_refusal(request: Str, reason: Str) {
+pub fn expect_refusal(request: Str, reason: Str) {
   [command, name, ..] = request.words().list() else panic("the request names an overlay")
   before = snapshot()
   since = checkpoint()
@@ -58,16 +66,15 @@ fn expect_refusal(request: Str, reason: Str) {
   expect snapshot() == before
 }
 
-fn as_logged(text: Str) -> Text { text.replace("\"", `\x22`) }
-
-const ok = "ok\n.\n"
-const sensor = `&i2c0 { status = "okay"; temp: sensor@48 { alert = <&gpio0 17>; }; };`
-
-test "with no base, the tree starts as an empty root" with scenarios {
-  scenarios.run(main, settings: ["--listen", "127.0.0.1:8090"], () => {
-    expect send("a", "\r\ndump\r\n") == "ok\n/ \{\n};\n.\n"
+pub fn expect_refused_base(source: [u8], reason: Str) {
+  scenarios.run(main, autostart: false, files: [("board.dts", source)], () => {
+    since = checkpoint()
+    scenarios.start(settings)
+    expect since.exit_codes() == [2] and since.was_logged(as_logged(reason))
   })
 }
+
+fn as_logged(text: Str) -> Text { text.replace("\"", `\x22`) }
 
 test "a subtree is dumped by its path or its label" with scenarios {
   with_server(() => {
@@ -88,16 +95,6 @@ test "a subtree is dumped by a path that's pasted from a dump" with scenarios {
   })
 }
 
-test "a base tree that breaks a rule stops the server from starting" with scenarios {
-  (source, reason) = each(
-    (`/ { p = <&gone>; };`, "there is no label gone"),
-    (`/ { aliases { serial0 = &{/uart}; }; };`, "there is no node /uart"),
-    (`/ { a: x { }; a: y { }; };`, "the label a is already on /x"),
-    (`/ {`, "expected a property"),
-  )
-  expect_refused_base(source, reason)
-}
-
 test "a load is logged, is seen by other shells, and outlasts its connection" with scenarios {
   with_server(() => {
     since = checkpoint()
@@ -109,40 +106,6 @@ test "a load is logged, is seen by other shells, and outlasts its connection" wi
     expect send("b", "list\n") == "ok\nsensor\nempty\n.\n"
     expect flat(send("b", "dump &i2c0\n"))
       == `ok i2c0: i2c@2000 { status = "okay"; temp: sensor@48 { alert = <&gpio0 0x11>; }; }; .`
-  })
-}
-
-test "the example overlay and one with every part of the language load as written" with scenarios {
-  with_server(() => {
-    expect load("a", "sensor", sensor_source.utf8_lossy()) == ok
-    tuning = """
-      /dts-v1/;
-      /plugin/;
-
-      /* The alert is
-         wired to the bus. */
-      probe: &\{/soc/i2c@2000/sensor@48} \{
-        compatible = "ti,tmp102", "say \\"é\\"";  // two strings
-        limits = <10 010 0xFF &gpio0>, [00ff 1a], &low;
-        wakeup-source;
-        low: trip@0 \{ #cooling-cells = <2>; };
-      };
-      """
-    expect load("a", "tuning", tuning.replace("\n", each("\n", "\r\n"))) == ok
-    expect send("a", "dump &probe\n").lines() == [
-      "ok",
-      "temp: probe: sensor@48 \{",
-      "\treg = <0x48>;",
-      "\talert-gpios = <&gpio0 0x11 0x0>;",
-      "\t" + `compatible = "ti,tmp102", "say \"é\"";`,
-      "\tlimits = <0xa 0x8 0xff &gpio0>, [00 ff 1a], &low;",
-      "\twakeup-source;",
-      "\tlow: trip@0 \{",
-      "\t\t#cooling-cells = <0x2>;",
-      "\t};",
-      "};",
-      ".",
-    ]
   })
 }
 
@@ -161,32 +124,6 @@ test "a refused load says why, is logged, and changes nothing" with scenarios {
   with_server(() => {
     expect load("a", "sensor", sensor) == ok
     expect_refusal("load {name}\n{source}\n.\n", reason)
-  })
-}
-
-test "a comment that never ends is refused where it starts" with scenarios {
-  unclosed = "a comment isn't closed"
-  (source, place, reason) = each(
-    ("&i2c0 \{ status = \"okay\"; };\n/* the fan", "line 2, column 1", unclosed),
-    (`&i2c0 { reg = <1 /* two`, "line 1, column 18", unclosed),
-    (`/ { p = ; }; /* x`, "line 1, column 9", `expected a "string", <cells>, [bytes] or a &label`),
-  )
-  with_server(() => {
-    expect load("a", "m", source) == "refused: {place}: {reason}\n.\n"
-  })
-
-  expect_refused_base(source, "{reason}, on {place}")
-}
-
-test "no comment starts in a string or in another comment" with scenarios {
-  with_server(() => { expect load("a", "m", `/ { p = "/* x"; }; // /* y`) == ok })
-}
-
-test "an overlay that isn't UTF-8 is refused" with scenarios {
-  command = each("load", "replace")
-  with_server(() => {
-    reply = write_bytes("a", concat(["{command} a\n//", [0xff], "\n.\n"]), 1s)
-    expect reply.bytes() == "refused: the overlay isn't UTF-8\n.\n"
   })
 }
 
@@ -269,81 +206,6 @@ test "show gives an overlay's lines as they were sent, with plain line feeds" wi
   })
 }
 
-test "a text with a control character is refused, so that show never sends one" with scenarios {
-  with_server(() => {
-    expect send("a", "load note\r\n/ \{ };\r\n//\tcafé\r\n.\r\n") == ok
-
-    // It ranks as a syntax error, and so comes before an unknown name or a missing label.
-    remove = "remove this control character\n.\n"
-    expect replace_with("a", each("note", "nope"), "/ \{ };\n// \u{1b}[2J")
-      == "refused: line 2, column 4: {remove}"
-    expect load("a", "note", "&gone\u{c}\{ };") == "refused: line 1, column 6: {remove}"
-    expect load("a", "cr", "/*\n.\r\r\n*/") == "refused: line 2, column 2: {remove}"
-    expect send("b", "list\nshow note\n") == "ok\nnote\n.\nok\n/ \{ };\n//\tcafé\n.\n"
-  })
-}
-
-const commented_board = "// Example board\n" + board_source.utf8_lossy()
-
-test "a base with a control character stops the server from starting" with scenarios {
-  (source, place) = each(
-    (commented_board.replace("\n", "\r"), "line 1, column 17"),
-    ("/ \{\r\n// note\ra \{ };\r\n};\r\n", "line 2, column 8"),
-    ("// \u{1b}[2J\r\n/\u{c}\{ };\r", "line 1, column 4"),
-    ("/ \{ };\r\r\n", "line 1, column 7"),
-    ("/ \{ };\r", "line 1, column 7"),
-  )
-  expect_refused_base(source, "remove this control character, on {place}")
-}
-
-// What may come between the words of a text, and characters that an editor could take for that.
-const gap_pieces: List<Text> = [
-  " ",
-  "\t",
-  "\n",
-  "\r\n",
-  "\r",
-  "\u{c}",
-  "\u{85}",
-  "\u{2028}",
-  "//",
-  "/*",
-  "*/",
-  "a \{ };",
-]
-
-test "a text does the same as the base as it does when it's sent" (picks: List<u8>) with scenarios {
-  gap = picks.map(pick => gap_pieces[Int(pick) % gap_pieces.size]).join("")
-  source = "/ \{ {gap}\n};\n"
-
-  var reply = "", tree = ""
-  with_base("", () => {
-    reply = send("a", "load a\n{source}.\n")
-    tree = send("a", "dump\n")
-  })
-
-  match reply.cut('\n').0.strip_prefix("refused: ") {
-    some(refusal) => {
-      (place, reason) = refusal.cut_text(": ")
-      expect_refused_base(source, "{reason else panic("it's a syntax error")}, on {place}")
-    }
-    none => with_base(source, () => { expect send("a", "dump\n") == tree })
-  }
-}
-
-test "the base may have CR LF line endings" with scenarios {
-  with_base(commented_board.replace("\n", each("\n", "\r\n")), () => {
-    expect flat(send("a", "dump\n"))
-      == `ok / { model = "Example board"; soc { `
-        + `gpio0: gpio@1000 { gpio-controller; #gpio-cells = <0x2>; }; `
-        + `i2c0: i2c@2000 { status = "disabled"; }; }; }; .`
-  })
-}
-
-test "the base may be blank" with scenarios {
-  with_base(each("", " \t\r\n"), () => { expect send("a", "dump\n") == "ok\n/ \{\n};\n.\n" })
-}
-
 test "why counts the references that it doesn't spell out" with scenarios {
   with_server(() => {
     nodes = `/ { a { }; b { }; c { }; d { }; e { }; f { }; g { }; };`
@@ -369,18 +231,7 @@ test "when an unload races a load that references it, just one of them succeeds"
   })
 }
 
-// Starts a server with three overlays, each of which builds on the one before.
-fn with_camera(scenario: fn()) {
-  with_server(() => {
-    expect load("a", "cam", `&i2c0 { cam: camera@10 { reg = <0x10>; port { }; }; };`) == ok
-    expect load("a", "isp", `&cam { port { link: endpoint { }; }; };`) == ok
-    expect load("a", "tune", `&link { lanes = <2>; };`) == ok
-    scenario()
-  })
-}
-
 const camera_list = "ok\ncam\nisp\ntune\n.\n"
-const moved_camera = `&i2c0 { cam: camera@1a { reg = <0x1a>; port { }; }; };`
 
 test "a replace keeps its place and is logged, and later overlays follow its label" with scenarios {
   with_camera(() => {
@@ -479,18 +330,6 @@ test "an overlay may be emptied once those that built on it are gone" with scena
     expect send("a", "list\nshow cam\n") == "ok\ncam\n.\nok\n// off\n.\n"
     emptied = send("a", "dump\n")
     expect send("a", "unload cam\ndump\n") == ok + emptied
-  })
-}
-
-const alarm = `/ { alarm { source = <&gpio0>; }; };`
-
-test "a blank text neither loads nor replaces an overlay, and is logged" with scenarios {
-  (command, name) =
-    each(("replace", "alarm"), ("load", "fan"), ("replace", "nope"), ("load", "alarm"))
-  lines = each("", "\n", " \t\r\n")
-  with_server(() => {
-    expect load("a", "alarm", alarm) == ok
-    expect_refusal("{command} {name}\n{lines}.\n", "the overlay has no text")
   })
 }
 
@@ -597,12 +436,6 @@ test "a path may be a part by itself, and lead to the root or a node further dow
 test "a path in a string needn't lead anywhere" with scenarios {
   with_server(() => {
     expect load("a", "typo", `/ { fan { p = "/soc/gpio@100/bank"; }; };`) == ok
-  })
-}
-
-test "the base may point at a node by its path" with scenarios {
-  with_base(`/ { aliases { serial0 = &{/uart}; }; uart { }; };`, () => {
-    expect flat(send("a", "dump /aliases\n")) == `ok aliases { serial0 = &{/uart}; }; .`
   })
 }
 
