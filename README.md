@@ -170,7 +170,7 @@ Only tested:
   are proved, but not how they're written out. Whole replies are compared with a plain model's over
   random sessions (src/model.tests).
 - That requests are taken one at a time, and each reply goes to the shell that asked. Several shells
-  that work at once are checked against the same model (src/main.tests).
+  that work at once are checked against the same model (src/scenes/races.tests).
 - That a shell which sends many commands at once gets each reply when it's ready.
 - The log, timeouts and shutdown.
 - That `board`, as it's given above, takes in every reply while its reader pauses
