@@ -1,8 +1,4 @@
-import ./helpers { flat_dump }
-
-fn parsed(name: Str, source: Str) -> Loaded {
-  Loaded { name, contents: Frozen.of(overlay.parse(source)) }
-}
+import ./helpers { flat_dump, parsed }
 
 fn Board.load_source(edit self, name: Str, source: Str) { @load(parsed(name, source)) }
 

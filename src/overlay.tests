@@ -1,6 +1,15 @@
-fn complaint(text: Str) -> Text {
-  _ = parse(text) catch e { return "{e.line}:{e.column} {e.message}" }
+fn mistake_in(parsing: fn() fails scan.ParseError) -> Text {
+  parsing() catch e { return "{e.line}:{e.column} {e.message}" }
   "none"
+}
+
+fn complaint(text: Str) -> Text {
+  mistake_in(() => { _ = parse(text) })
+}
+
+// This leaves out the check for control characters.
+fn syntax_complaint(text: Str) -> Text {
+  mistake_in(() => { _ = parse_fragments(text) })
 }
 
 test "an overlay has targets, labels, properties and nested nodes" {
@@ -103,11 +112,6 @@ test "names and nesting have limits" {
   expect complaint("/\{{"a\{".repeat(33)}{"};".repeat(34)}").ends_with("at most 32 deep")
   expect complaint("&\{{"/a".repeat(32)}} \{ };") == "none"
   expect complaint("&\{{"/a".repeat(33)}} \{ };") == "1:3 expected a path"
-}
-
-fn syntax_complaint(text: Str) -> Text {
-  _ = parse_fragments(text) catch e { return "{e.line}:{e.column} {e.message}" }
-  "none"
 }
 
 test "a text is refused at its first control character, in a comment or between words" {

@@ -1,12 +1,7 @@
 import sim
 import system
-import ./helpers { flat_dump }
-import ./overlay
+import ./helpers { flat_dump, parsed }
 import ./tree { Tree }
-
-fn parsed(name: Str, source: Str) -> Loaded {
-  Loaded { name, contents: Frozen.of(overlay.parse(source)) }
-}
 
 // A change is logged just after it's made, so a panic there stops a request at its worst moment.
 data BrokenLog {}
