@@ -1,5 +1,5 @@
 // The base tree that the server starts from.
-import server/scenarios
+import server/scenarios { checkpoint }
 import /src/helpers { flat }
 import /src/main { board_source, expect_refused_base, send, with_base }
 
@@ -27,6 +27,19 @@ test "the base may have CR LF line endings" with scenarios {
 test "the base may point at a node by its path" with scenarios {
   with_base(`/ { aliases { serial0 = &{/uart}; }; uart { }; };`, () => {
     expect flat(send("a", "dump /aliases\n")) == `ok aliases { serial0 = &{/uart}; }; .`
+  })
+}
+
+test "a base that's missing, isn't UTF-8 or is too large stops the server" with scenarios {
+  latin_comment = concat(["//", [0xff]])
+  oversized_comment = "//".pad_end(1_048_577)
+  files: List<(Str, [u8])> = [("latin.dts", latin_comment), ("large.dts", oversized_comment.bytes)]
+  name = each("missing.dts", "latin.dts", "large.dts")
+  scenarios.run(main.main, autostart: false, files: files, () => {
+    since = checkpoint()
+    scenarios.start(["--listen", "127.0.0.1:8090", "--base", name])
+    expect since.exit_codes() == [2] and since.was_logged(name)
+    expect not since.was_logged("listening on")
   })
 }
 

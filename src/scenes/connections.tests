@@ -1,4 +1,4 @@
-// Command lines, timeouts and shutdown.
+// Command lines, timeouts, the port and shutdown.
 import server/scenarios { checkpoint, send_sigterm, write_bytes, write_bytes_until }
 import /src/main { load, ok, send, with_server }
 
@@ -13,6 +13,19 @@ test "quit closes the connection, and so does a line that isn't a command" with 
     expect complaint.bytes().contains("replace NAME") and complaint.bytes().contains("show NAME")
 
     expect send("c", "x".repeat(9000)) == "error: the line is too long\n.\n"
+  })
+}
+
+test "a command may have any spacing, but no other case or number of words" with scenarios {
+  with_server(() => {
+    expect send("a", "  load \t a  \n/ \{ };\n.\n") == ok
+    for at, line in ["why", "load b c", "LIST"] {
+      reply = write_bytes("shell-{at}", "{line}\nunload a\n", 1s)
+      expect reply.bytes().starts_with("error: not a command") and reply.is_closed()
+      expect reply.bytes().utf8_lossy().lines()[1..] == ["."]
+    }
+
+    expect send("a", "list\n") == "ok\na\n.\n"
   })
 }
 
@@ -46,6 +59,13 @@ test "a silent shell is dropped after an hour, or five minutes into a load" with
     expect not write_bytes("a", "", limit - 10s).is_closed()
     expect write_bytes("a", "", 20s).is_closed()
     expect send("b", "list\n") == ok
+  })
+}
+
+test "a second server on the same port stops, and leaves the first running" with scenarios {
+  with_server(() => {
+    expect scenarios.run_command("--listen 127.0.0.1:8090").exit_code == 1
+    expect send("a", "list\n") == ok
   })
 }
 

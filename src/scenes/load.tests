@@ -35,6 +35,19 @@ test "a refused load says why, is logged, and changes nothing" with scenarios {
   })
 }
 
+test "a load needs a valid name, and to a replace any other is just unknown" with scenarios {
+  longest = "n".repeat(128)
+  with_server(() => {
+    for name in ["v1.2_rc+3-x", longest[..]] { expect load("a", name, `/ { };`) == ok }
+    for name in [longest + "n", ".hidden", "a/b", "cam@10"] {
+      expect_refusal("load {name}\n/ \{ };\n.\n", "that isn't a valid name for an overlay")
+      expect_refusal("replace {name}\n/ \{ };\n.\n", "no overlay of that name is loaded")
+    }
+
+    expect send("a", "list\n") == "ok\nv1.2_rc+3-x\n{longest}\n.\n"
+  })
+}
+
 test "an unfinished overlay holds up nobody, and is dropped with its connection" with scenarios {
   with_server(() => {
     expect send("a", "load sensor\n{sensor}\n") == ""

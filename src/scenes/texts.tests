@@ -40,6 +40,35 @@ test "the example overlay and one with every part of the language load as writte
   })
 }
 
+test "what the language leaves out is refused by name" with scenarios {
+  directive = each("/memreserve/", "/delete-property/", "/include/", "/omit-if-no-ref/")
+  reason = "{directive} isn't supported\n.\n"
+  with_server(() => {
+    expect load("a", "m", "{directive} x;") == "refused: line 1, column 1: {reason}"
+    expect load("a", "m", "/ \{ {directive} x; };") == "refused: line 1, column 5: {reason}"
+  })
+}
+
+test "a value can't set the width of its cells" with scenarios {
+  reason = `line 1, column 9: expected a "string", <cells>, [bytes] or a &label`
+  with_server(() => expect_refusal("load m\n/ \{ p = /bits/ 8 <1>; };\n.\n", reason))
+}
+
+test "a label may have 128 characters" with scenarios {
+  longest = "L".repeat(128)
+  too_long = longest + "L"
+  with_server(() => {
+    expect load("a", "n", "/ \{ {longest}: n \{ p = <0X1F &{longest}>; }; };") == ok
+    expect send("a", "dump &{longest}\n").contains("p = <0x1f &{longest}>;")
+
+    expect load("a", "m", "/ \{ {too_long}: m \{ }; };")
+      == "refused: line 1, column 5: that isn't a valid label\n.\n"
+    expect load("a", "m", "/ \{ p = &{too_long}; };")
+      == "refused: line 1, column 10: expected a label after &\n.\n"
+    expect send("a", "dump &{too_long}\n") == "error: expected a /path or a &label\n.\n"
+  })
+}
+
 test "a comment that never ends is refused where it starts" with scenarios {
   unclosed = "a comment isn't closed"
   (source, place, reason) = each(
@@ -63,6 +92,22 @@ test "an overlay that isn't UTF-8 is refused" with scenarios {
   with_server(() => {
     reply = write_bytes("a", concat(["{command} a\n//", [0xff], "\n.\n"]), 1s)
     expect reply.bytes() == "refused: the overlay isn't UTF-8\n.\n"
+  })
+}
+
+test "a load's name is checked after the size, and before the encoding and syntax" with scenarios {
+  too_large = "an overlay may have at most 1048576 bytes"
+  bad_name = "that isn't a valid name for an overlay"
+  (line, load_reason, replace_reason) = each(
+    (List.filled(1_048_576, u8('x')), too_large, too_large),
+    (List.filled(1, u8(0xff)), bad_name, "the overlay isn't UTF-8"),
+    (List.filled(1, u8('=')), bad_name, `line 1, column 1: expected /, &label or &{/path}`),
+  )
+  with_server(() => {
+    for (command, reason) in [("load", load_reason), ("replace", replace_reason)] {
+      reply = write_bytes("a", concat(["{command} a/b\n", line, "\n.\n"]), 1s)
+      expect reply.bytes() == "refused: {reason}\n.\n"
+    }
   })
 }
 

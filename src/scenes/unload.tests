@@ -50,6 +50,17 @@ test "only a loaded overlay can be unloaded or asked about" with scenarios {
   })
 }
 
+test "why spells out five references for each overlay, labels first" with scenarios {
+  five = `/ { a { }; b { }; c { }; }; &l { };`
+  spelled = ["label l", "node /a", "node /b", "node /c", "node /d"]
+  with_server(() => {
+    expect load("a", "first", `/ { a { }; b { }; c { }; l: d { }; e { }; };`) == ok
+    expect load("a", "five", five) == ok and load("a", "six", five + `&{/e} { };`) == ok
+    lines = ["five", "six"].flat_map(user => spelled.map(what => "{user} references {what}\n"))
+    expect send("a", "why first\n") == "ok\n{lines.join("")}six references 1 more\n.\n"
+  })
+}
+
 test "why counts the references that it doesn't spell out" with scenarios {
   with_server(() => {
     nodes = `/ { a { }; b { }; c { }; d { }; e { }; f { }; g { }; };`
