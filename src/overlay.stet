@@ -33,22 +33,38 @@ pub data Child { name: Text, block: Block }
 // `Str.is_blank` would count other kinds of space too.
 pub fn Overlay.is_blank(self) -> Bool { @source.trim_chars(blanks).is_empty() }
 
-const blanks = ascii_set(" \t\r\n")
+// There's no CR here, since an Overlay never has one.
+const blanks = ascii_set(" \t\n")
 
 // Reads the base or a text that a shell sent. Each CR LF has to have become an LF by now.
 pub fn parse(text: Str) -> Overlay fails scan.ParseError {
   claim if succeeds { result.source == text }
 
-  first = find_control(text) else return Overlay { source: text, fragments: parse_fragments(text) }
+  if find_control(text) is some(at) { fail error_for_control(text, at) }
+  Overlay { source: text, fragments: parse_fragments(text) }
+}
 
-  // Any other mistake comes first. A tab may stand in a comment or between words, and nowhere else.
+// Chooses the error for a text whose first control character is at this offset. Any other mistake
+// comes first. A tab may stand in a comment or between words and nowhere else, so a text has
+// another mistake if it's still malformed with tabs for its control characters.
+fn error_for_control(text: Str, at: Size) -> scan.ParseError {
+  has_other_mistake = syntax_error(with_tabs_for_controls(text)) is not none
+  if has_other_mistake and syntax_error(text) is some(error) { return error }
+  scan.new(text).error_at(at, "remove this control character")
+}
+
+fn syntax_error(text: Str) -> scan.ParseError? {
+  _ = parse_fragments(text) catch error { return error }
+  none
+}
+
+fn with_tabs_for_controls(text: Str) -> Text {
   var tabbed = ""
   for char in text.chars {
     tabbed.push_char(if is_control(char) { '\t' } else { char })
   }
 
-  _ = parse_fragments(tabbed) catch _ { parse_fragments(text) }
-  fail scan.new(text).error_at(first, "remove this control character")
+  tabbed
 }
 
 spec fn is_safe_to_show(text: Str) -> Bool {
