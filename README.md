@@ -184,6 +184,7 @@ Only tested:
 | In src/ | |
 |-|-|
 | main.stet, talk.stet, protocol.stet | start the server, and read requests from each connection |
+| intake.stet | the way from a file or a connection to a parsed overlay |
 | owner.stet | the one task that holds the board and answers requests in order |
 | board.stet | the loaded overlays, and the rules for loading, replacing and unloading |
 | tree.stet, dump.stet | the tree, how an overlay is applied to it, and how it's printed |

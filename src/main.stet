@@ -4,14 +4,13 @@
 // protocol.
 
 import cli
-import io
 import net
 import tasks
 import server/config
 import server/listener
 import server/mailbox
 import ./board { Board }
-import ./overlay
+import ./intake
 import ./owner { Requests }
 import ./talk
 import ./tree { Tree }
@@ -43,10 +42,7 @@ fn main() {
 }
 
 fn read_base(file: cli.File) -> Tree {
-  Tree.new().with_overlay(
-    base_layer,
-    overlay.parse(io.read_text(file.path(), overlay.max_source_size).replace("\r\n", "\n")),
-  ) catch e {
+  Tree.new().with_overlay(base_layer, intake.read_file(file.path())) catch e {
     fail config.exit_error(2, "can't use {file} as the base tree: {e}")
   }
 }

@@ -36,7 +36,7 @@ pub fn Overlay.is_blank(self) -> Bool { @source.trim_chars(blanks).is_empty() }
 // There's no CR here, since an Overlay never has one.
 const blanks = ascii_set(" \t\n")
 
-// Reads the base or a text that a shell sent. Each CR LF has to have become an LF by now.
+// Reads the base or a text that a shell sent. intake.stet has turned each CR LF into an LF.
 pub fn parse(text: Str) -> Overlay fails scan.ParseError {
   claim if succeeds { result.source == text }
 

@@ -1,12 +1,10 @@
 // Handles one connection: it reads each request, passes it to the owner, and sends the reply.
 import net
-import scan
 import tasks
 import server/listener
 import server/mailbox
-import ./board { Loaded }
-import ./names
-import ./overlay { max_source_size }
+import ./board
+import ./intake
 import ./owner { Requests, refuse_text }
 import ./protocol { Request, TextCommand }
 import ./target { parse_word }
@@ -63,53 +61,18 @@ fn send_reply(edit connection: listener.Connection, reply: Str) {
 
 // The overlay is read and parsed here, so that a slow client doesn't hold up the owner.
 fn submit_text(edit connection: listener.Connection, command: TextCommand, name: Str) -> Text {
-  bytes = read_source(edit connection)
-    else return refuse_text(command, name, "an overlay may have at most {max_source_size} bytes")
-  if command == :load and not names.is_overlay_name(name) {
-    return refuse_text(command, name, "that isn't a valid name for an overlay")
-  }
-
-  source = bytes.utf8() else return refuse_text(command, name, "the overlay isn't UTF-8")
-
-  // A parsed overlay can take dozens of times the memory of its text.
-  contents = tasks.isolated(() => Frozen.of(overlay.parse(source))) catch e {
+  sent = intake.receive(edit connection, command, name) catch e {
     return match e {
-      scan.ParseError(mistake) => refuse_text(
-        command,
-        name,
-        "line {mistake.line}, column {mistake.column}: {mistake.message}",
-      )
+      intake.Rejection(rejection) => refuse_text(command, name, rejection.text())
       tasks.StopReport(report) => owner.report_stop("{command.name} {name}", report)
+      listener.EndReason(reason) => fail reason
     }
   }
 
   ask_owner(match command {
-    :load => :load(Loaded { name, contents })
-    :replace => :replace(Loaded { name, contents })
+    :load => :load(sent)
+    :replace => :replace(sent)
   })
-}
-
-// Reads up to the line with just a dot. Returns none if the text is too large, but still reads all
-// of it, so that the next line is a command.
-fn read_source(edit connection: listener.Connection) -> List<u8>? {
-  var source = List<u8>(), fits = true
-  loop {
-    line = connection.read_line(max_source_size) catch :too_long {
-      connection.skip_line()
-      fits = false
-      continue
-    }
-
-    if line == "." {
-      return if fits { source } else { none }
-    }
-
-    if source.size + line.size + 1 > max_source_size { fits = false }
-    if fits {
-      source.extend(line)
-      source.push('\n')
-    }
-  }
 }
 
 fn ask_owner(take request: Request) -> Text {
