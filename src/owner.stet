@@ -7,6 +7,7 @@ import ./board { Board, Loaded, UnloadRefusal }
 import ./dump
 import ./protocol { Request, TextCommand }
 import ./target { Target }
+import ./tree { Missing }
 
 // How many of one overlay's references `why` spells out.
 const max_listed_references = 5
@@ -183,6 +184,6 @@ fn show(current: Board, name: Str) -> Text {
 }
 
 fn dump_subtree(current: Board, target: Target) -> Text {
-  node = current.live.find(target) else return protocol.trouble("there is no node {target.text()}")
+  node = current.live.find(target) else return protocol.trouble(Missing.node(target).text())
   protocol.ok(dump.subtree(current.live.value, node))
 }

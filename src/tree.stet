@@ -101,24 +101,33 @@ pub proof fn no_reference_dangles(tree: Tree, id: Id<Node>, property: Text, targ
 // A node is found by its parent and its name. Only the root has no parent.
 data Place { parent: Id<Node>?, name: Text }
 
+// What a text or a command asked for and didn't find. A fragment or a dump asks for a node, even by
+// its label.
+pub type Missing = node(Target) | label(Text)
+
+pub Missing is Shown {
+  fn text(self) -> Text {
+    match self {
+      :node(target) => "there is no node {target.text()}"
+      :label(label) => "there is no label {label}"
+    }
+  }
+}
+
 // Why an overlay doesn't fit a tree.
 pub type Conflict =
   | already_loaded
-  | no_such_target(Target)
-  | unresolved(label: Text)
+  | missing(Missing)
   | label_taken(label: Text, path: Text)
   | too_deep
-  | lost(what: Text)  // It would now add a node or a label that it used to find.
 
 pub Conflict is Shown {
   fn text(self) -> Text {
     match self {
       :already_loaded => "an overlay of that name is already loaded"
-      :no_such_target(target) => "there is no node {target.text()}"
-      :unresolved(label) => "there is no label {label}"
+      :missing(missing) => missing.text()
       :label_taken(label, path) => "the label {label} is already on {path}"
       :too_deep => "nodes may be at most {max_node_depth} deep"
-      :lost(what) => "there is no {what}"
     }
   }
 }
@@ -126,8 +135,8 @@ pub Conflict is Shown {
 // The conflict for a reference in a value, when what it points at is missing.
 fn dangling(target: Target) -> Conflict {
   match target {
-    :label(label) => :unresolved(label)
-    :path(_) => :no_such_target(target)
+    :label(label) => :missing(:label(label))
+    :path(_) => :missing(:node(target))
   }
 }
 
@@ -164,11 +173,15 @@ pub fn Tree.labels_of(self, node: Id<Node>) -> List<Text> {
   @node_labels.members_of(node).map(label => copy @labels.at(label).name)
 }
 
-pub fn Tree.path_of(self, node: Id<Node>) -> Text {
-  parent = @children.owner_of(node) else return "/"
+pub fn Tree.path_of(self, node: Id<Node>) -> Text { Target.path(@names_down_to(node)).text() }
+
+fn Tree.names_down_to(self, node: Id<Node>) -> List<Text> {
+  parent = @children.owner_of(node) else return []
 
   // allow(may-not-terminate): a parent is one level nearer the root.
-  "{if parent == @root { "" } else { @path_of(parent) }}/{@node(node).name}"
+  var names = @names_down_to(parent)
+  names.push(@node(node).name)
+  names
 }
 
 pub fn Tree.find(self, target: Target) -> Id<Node>? {
@@ -240,7 +253,7 @@ fn Tree.add_all_nodes(edit self, layer: Id<Layer>, fragments: [Fragment]) -> Lis
     proof history.first_pass_grows(old @history, by, fragments, at + 1)
     prove @is_due(reaching + below, old self, steps)
 
-    node = @use_target(layer, fragment.target) else fail Conflict.no_such_target(fragment.target)
+    node = @use_target(layer, fragment.target) else fail Conflict.missing(:node(fragment.target))
     proof history.steps_add(@history, below)
     @add_nodes_and_labels(layer, node, fragment.block)
     targets.push(node)

@@ -23,14 +23,14 @@ test "an overlay reaches a node by its label, by its path or by nesting" {
 test "a value may refer to a label further down, but a target may not" {
   expect flat_dump(tree_of([`/ { p = &b; }; / { b: n { }; }; &b { q = <&b>; };`]))
     == `/ { p = &b; b: n { q = <&b>; }; };`
-  expect tree_of([`&b { }; / { b: n { }; };`]) fails :no_such_target(_)
+  expect tree_of([`&b { }; / { b: n { }; };`]) fails :missing(:node(_))
 }
 
 test "a missing target or label is a conflict, even in a value that's then replaced" {
-  expect tree_of([base, `&{/soc/spi} { };`]) fails :no_such_target(_)
-  expect tree_of([base, `/ { n { p = <1 &gone>; }; };`]) fails :unresolved("gone")
-  expect tree_of([`/ { p = &gone; p; };`]) fails :unresolved("gone")
-  expect tree_of([`/ { p = &{/gone}; p; };`]) fails :no_such_target(_)
+  expect tree_of([base, `&{/soc/spi} { };`]) fails :missing(:node(_))
+  expect tree_of([base, `/ { n { p = <1 &gone>; }; };`]) fails :missing(:label("gone"))
+  expect tree_of([`/ { p = &gone; p; };`]) fails :missing(:label("gone"))
+  expect tree_of([`/ { p = &{/gone}; p; };`]) fails :missing(:node(_))
 }
 
 test "a node may have many labels, but a label has only one node" {
@@ -133,7 +133,7 @@ test "a broken overlay leaves its name, nodes and labels free, and references no
     "2",
     overlay.parse(broken),
     tree_of([base, `gone: / { };`, broken]),
-  ) fails :unresolved("gone")
+  ) fails :missing(:label("gone"))
 
   tree = tree.with_overlay("2", overlay.parse(`/ { own: n { }; };`))
   expect flat_dump(tree) == flat_dump(tree_of([base, `/ { own: n { }; };`]))

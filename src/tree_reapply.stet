@@ -25,7 +25,10 @@ pub fn Tree.reapply(edit self, name: Str, applied: Overlay, previous: Tree) fail
     starts = @add_all_nodes(layer, applied.fragments)
     proof history.second_pass_needs_targets(@history, name, applied.fragments)
     for fragment in applied.fragments { @check_values(fragment.block) }
-    if @find_lost(name, applied, previous) is some(lost) { fail Conflict.lost(@describe(lost)) }
+    if @find_lost(name, applied, previous) is some(lost) {
+      fail Conflict.missing(@as_missing(lost))
+    }
+
     starts
   } catch conflict {
     proof history.first_pass_sets_nothing(old @history, name, applied.fragments)
@@ -65,6 +68,13 @@ fn Tree.find_lost(self, name: Str, applied: Overlay, previous: Tree) -> Referenc
   }
 
   none
+}
+
+fn Tree.as_missing(self, lost: Reference) -> Missing {
+  match lost {
+    :label(label) => :label(@labels.at(label).name)
+    :node(node) => :node(:path(@names_down_to(node)))
+  }
 }
 
 fn Tree.is_added_by(self, reference: Reference, name: Str) -> Bool {
