@@ -65,38 +65,27 @@ spec fn after_loading(base: Tree, overlays: [Loaded]) -> Tree? {
   none
 }
 
-pub type LoadRefusal = no_text | too_many | too_large | conflict(Conflict)
+// Why the board won't do what it's asked.
+pub type Refusal =
+  | no_text
+  | not_loaded
+  | too_many
+  | too_large
+  | conflict(Conflict)
+  | referenced(by_overlays: List<Text>)
+  | would_break(List<Broken>)
 
-pub LoadRefusal is Shown {
+pub data Broken { name: Text, reason: Conflict }
+
+pub Refusal is Shown {
   fn text(self) -> Text {
     match self {
       :no_text => "the overlay has no text"
+      :not_loaded => "no overlay of that name is loaded"
       :too_many => "at most {max_overlays} overlays may be loaded"
       :too_large => "the loaded overlays may have at most {max_total_size} bytes in all"
       :conflict(conflict) => conflict.text()
-    }
-  }
-}
-
-pub type UnloadRefusal = not_loaded | referenced(by_overlays: List<Text>)
-
-pub UnloadRefusal is Shown {
-  fn text(self) -> Text {
-    match self {
-      :not_loaded => "no overlay of that name is loaded"
       :referenced(overlays) => "it's referenced by {overlays.join(", ")}"
-    }
-  }
-}
-
-pub data Broken { name: Text, reason: Conflict }
-pub type ReplaceRefusal = not_loaded | would_not_load(LoadRefusal) | would_break(List<Broken>)
-
-pub ReplaceRefusal is Shown {
-  fn text(self) -> Text {
-    match self {
-      :not_loaded => UnloadRefusal.not_loaded.text()
-      :would_not_load(refusal) => refusal.text()
       :would_break(broken) => {
         reasons = broken.map(each => "{each.name}: {each.reason.text()}").join("\n")
         "it would break {broken.map(each => copy each.name).join(", ")}\n{reasons}"
@@ -124,7 +113,7 @@ pub spec fn Board.accepts(self, added: Loaded) -> Bool {
     and is_allowed(@live.history + steps_of(@live.history, added.name, added.contents.value))
 }
 
-pub fn Board.load(edit self, take added: Loaded) fails LoadRefusal {
+pub fn Board.load(edit self, take added: Loaded) fails Refusal {
   claim never panics except ["deep recursion"]
   claim if fails { identical(self, old self) }
   claim if succeeds {
@@ -133,22 +122,21 @@ pub fn Board.load(edit self, take added: Loaded) fails LoadRefusal {
 
   claim succeeds == (old self).accepts(added)
   claim (fails :no_text) == not added.has_text()
+  claim if fails { fails :no_text | :too_many | :too_large | :conflict(_) }
 
-  if added.contents.is_blank() { fail LoadRefusal.no_text }
-  if @overlays.size >= max_overlays { fail LoadRefusal.too_many }
-  if @total_size() + added.contents.source.size > max_total_size { fail LoadRefusal.too_large }
+  if added.contents.is_blank() { fail Refusal.no_text }
+  if @overlays.size >= max_overlays { fail Refusal.too_many }
+  if @total_size() + added.contents.source.size > max_total_size { fail Refusal.too_large }
 
   draft = copy @live.value  // A conflict can turn up halfway through.
-  grown = draft.with_overlay(added.name, added.contents.value) catch e {
-    fail LoadRefusal.conflict(e)
-  }
+  grown = draft.with_overlay(added.name, added.contents.value) catch e { fail Refusal.conflict(e) }
 
   @live = Frozen.of(grown)
   @overlays.push(added)
 }
 
 // The tree is built again from the base, so there's no undoing to get wrong.
-pub fn Board.unload(edit self, name: Str) fails UnloadRefusal {
+pub fn Board.unload(edit self, name: Str) fails Refusal {
   claim never panics except ["deep recursion"]
   claim if fails { identical(self, old self) }
   claim identical(@base, old @base)
@@ -164,9 +152,9 @@ pub fn Board.unload(edit self, name: Str) fails UnloadRefusal {
   // The other overlays keep every step, so none of them lands on another node.
   claim if succeeds { identical(@live.history, without(old @live.history, name)) }
 
-  position = @position_of(name) else fail UnloadRefusal.not_loaded
+  position = @locate(name)
   blockers = @blockers(position)
-  if not blockers.is_empty() { fail UnloadRefusal.referenced(blockers) }
+  if not blockers.is_empty() { fail Refusal.referenced(blockers) }
 
   remaining = @overlays[..position] + @overlays[position + 1..]
   proof @can_spare(position)
@@ -222,15 +210,15 @@ spec fn trial_of(was: [Step], start: [Step], overlays: [Loaded]) -> Trial {
 
 // Swaps in new text for the loaded overlay of the same name. As for an unload, the tree is built
 // again from the base.
-pub fn Board.replace(edit self, take changed: Loaded) fails ReplaceRefusal {
+pub fn Board.replace(edit self, take changed: Loaded) fails Refusal {
   claim never panics except ["deep recursion"]
   claim if fails { identical(self, old self) }
   claim identical(@base, old @base)
   claim match (old self).position_of(changed.name) {
-    _ if not changed.has_text() => fails :would_not_load(:no_text)
+    _ if not changed.has_text() => fails :no_text
     none => fails :not_loaded
     some(at) => if not (old self).has_place_for(at, changed) {
-      fails :would_not_load(_)
+      fails :too_large | :conflict(_)
     } else if (old self).broken_by(at, changed).is_empty() {
       succeeds
         and identical(@overlays, (old @overlays)[..at] + [changed] + (old @overlays)[at + 1..])
@@ -240,11 +228,11 @@ pub fn Board.replace(edit self, take changed: Loaded) fails ReplaceRefusal {
     }
   }
 
-  if changed.contents.is_blank() { fail ReplaceRefusal.would_not_load(:no_text) }
-  position = @position_of(changed.name) else fail ReplaceRefusal.not_loaded
+  if changed.contents.is_blank() { fail Refusal.no_text }
+  position = @locate(changed.name)
   if @total_size() - @overlays[position].contents.source.size + changed.contents.source.size
       > max_total_size {
-    fail ReplaceRefusal.would_not_load(:too_large)
+    fail Refusal.too_large
   }
 
   overlays = @overlays[..position] + [changed] + @overlays[position + 1..]
@@ -254,7 +242,7 @@ pub fn Board.replace(edit self, take changed: Loaded) fails ReplaceRefusal {
   }
 
   var draft = earlier.with_overlay(changed.name, changed.contents.value) catch e {
-    fail ReplaceRefusal.would_not_load(:conflict(e))
+    fail Refusal.conflict(e)
   }
 
   var broken = List<Broken>()
@@ -277,7 +265,7 @@ pub fn Board.replace(edit self, take changed: Loaded) fails ReplaceRefusal {
     }
   }
 
-  if not broken.is_empty() { fail ReplaceRefusal.would_break(broken) }
+  if not broken.is_empty() { fail Refusal.would_break(broken) }
   self = Board { base: @base, overlays, live: Frozen.of(draft) }
 }
 
@@ -285,6 +273,11 @@ fn Board.total_size(self) -> Int {
   claim never panics
 
   @overlays.sum(each => each.contents.source.size)
+}
+
+// Returns the position of the overlay that a command names.
+pub fn Board.locate(self, name: Str) -> Size fails Refusal {
+  @position_of(name) else fail Refusal.not_loaded
 }
 
 pub fn Board.position_of(self, name: Str) -> Size? {

@@ -108,8 +108,8 @@ test "a full board allows a replace, and counts the new text in place of the old
   rest = max_total_size - 2 * (max_overlays - 1)
   board.load_source("large", comment(rest))
   expect board.reply_to_replace("1", "//") == "ok"
-  expect board.replace(parsed("1", "//\n")) fails :would_not_load(:too_large)
-  expect board.replace(parsed("1", "\n\n\n")) fails :would_not_load(:no_text)
+  expect board.replace(parsed("1", "//\n")) fails :too_large
+  expect board.replace(parsed("1", "\n\n\n")) fails :no_text
   expect board.reply_to_replace("large", comment(rest - 1)) == "ok"
   expect board.reply_to_replace("1", "//\n") == "ok"
 }

@@ -3,7 +3,7 @@ import logging
 import system { LogField, LogRecord }
 import tasks
 import server/mailbox
-import ./board { Board, Loaded, UnloadRefusal }
+import ./board { Board, Loaded }
 import ./dump
 import ./protocol { Request, TextCommand }
 import ./target { Target }
@@ -162,7 +162,7 @@ fn unload(edit current: Board, name: Str) -> Text {
 
 // Lists the references that would have an unload refused.
 fn explain(current: Board, name: Str) -> Text {
-  position = current.position_of(name) else return protocol.trouble(UnloadRefusal.not_loaded.text())
+  position = current.locate(name) catch refusal { return protocol.trouble(refusal.text()) }
 
   var lines = ""
   for blocker in current.blockers(position) {
@@ -179,7 +179,7 @@ fn explain(current: Board, name: Str) -> Text {
 }
 
 fn show(current: Board, name: Str) -> Text {
-  position = current.position_of(name) else return protocol.trouble(UnloadRefusal.not_loaded.text())
+  position = current.locate(name) catch refusal { return protocol.trouble(refusal.text()) }
   protocol.ok(current.overlays[position].contents.source)
 }
 
