@@ -5,7 +5,7 @@ import tasks
 import server/mailbox
 import ./board { Board, Loaded }
 import ./dump
-import ./protocol { Request, TextCommand }
+import ./protocol { Request }
 import ./target { Target }
 import ./tree { Missing }
 
@@ -46,6 +46,20 @@ pub fn report_stop(summary: Str, report: tasks.StopReport) -> Text {
 
   logging.error("a request was stopped", [("request", "{summary}"), ("reason", "{report}")])
   protocol.trouble(stopped)
+}
+
+// Logs that a command was refused, and returns the reply for it.
+pub fn report_refusal(command: LogLine, name: Str, reason: Str) -> Text {
+  claim result == protocol.refused(reason)
+
+  // The first line names every overlay that's involved, and the rest can run to megabytes.
+  (headline, _) = reason.cut('\n')
+  fields = [LogField.text("overlay", name), LogField.text("reason", headline)]
+
+  // `logging.warn` would cut a long headline short.
+  longest = max(name.size, headline.size)
+  Log.record(LogRecord("{command} refused", :warn, fields, max_text_bytes: longest))
+  protocol.refused(reason)
 }
 
 // A load, a replace or an unload that's answered with `ok` has been made, on the same base. Nothing
@@ -113,7 +127,7 @@ fn load(edit current: Board, added: Loaded) -> Text {
   claim is_truthful(result, :load(added), old current, current)
   claim is_right(result, :load(added), old current)
 
-  current.load(added) catch refusal { return refuse_text(:load, added.name, refusal.text()) }
+  current.load(added) catch refusal { return report_refusal("load", added.name, refusal.text()) }
   logging.info("loaded", [("overlay", "{added.name}")])
   protocol.ok("")
 }
@@ -123,39 +137,18 @@ fn replace_text(edit current: Board, changed: Loaded) -> Text {
   claim is_right(result, :replace(changed), old current)
 
   current.replace(changed) catch refusal {
-    return refuse_text(:replace, changed.name, refusal.text())
+    return report_refusal("replace", changed.name, refusal.text())
   }
 
   logging.info("replaced", [("overlay", "{changed.name}")])
   protocol.ok("")
 }
 
-pub fn refuse_text(command: TextCommand, name: Str, reason: Str) -> Text {
-  claim result == protocol.refused(reason)
-  claim result.starts_with("refused")
-
-  match command {
-    :load => refuse("load refused", name, reason)
-    :replace => refuse("replace refused", name, reason)
-  }
-}
-
-// Logs the refusal, and returns the reply for it. `logging.warn` would cut a long reason short.
-fn refuse(event: LogLine, name: Str, reason: Str) -> Text {
-  claim result == protocol.refused(reason)
-
-  // The first line names every overlay that's involved, and the rest can run to megabytes.
-  (headline, _) = reason.cut('\n')
-  fields = [LogField.text("overlay", name), LogField.text("reason", headline)]
-  Log.record(LogRecord(event, :warn, fields, max_text_bytes: max(name.size, headline.size)))
-  protocol.refused(reason)
-}
-
 fn unload(edit current: Board, name: Str) -> Text {
   claim is_truthful(result, :unload(name), old current, current)
   claim is_right(result, :unload(name), old current)
 
-  current.unload(name) catch refusal { return refuse("unload refused", name, refusal.text()) }
+  current.unload(name) catch refusal { return report_refusal("unload", name, refusal.text()) }
   logging.info("unloaded", [("overlay", "{name}")])
   protocol.ok("")
 }

@@ -5,7 +5,7 @@ import server/listener
 import server/mailbox
 import ./board
 import ./intake
-import ./owner { Requests, refuse_text }
+import ./owner { Requests }
 import ./protocol { Request, TextCommand }
 import ./target { parse_word }
 
@@ -63,7 +63,7 @@ fn send_reply(edit connection: listener.Connection, reply: Str) {
 fn submit_text(edit connection: listener.Connection, command: TextCommand, name: Str) -> Text {
   sent = intake.receive(edit connection, command, name) catch e {
     return match e {
-      intake.Rejection(rejection) => refuse_text(command, name, rejection.text())
+      intake.Rejection(rejection) => owner.report_refusal("{command}", name, rejection.text())
       tasks.StopReport(report) => owner.report_stop("{command.name} {name}", report)
       listener.EndReason(reason) => fail reason
     }
