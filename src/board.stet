@@ -126,7 +126,7 @@ pub fn Board.load(edit self, take added: Loaded) fails Refusal {
 
   if added.contents.is_blank() { fail Refusal.no_text }
   if @overlays.size >= max_overlays { fail Refusal.too_many }
-  if @total_size() + added.contents.source.size > max_total_size { fail Refusal.too_large }
+  @check_room(added.contents.source.size)
 
   draft = copy @live.value  // A conflict can turn up halfway through.
   grown = draft.with_overlay(added.name, added.contents.value) catch e { fail Refusal.conflict(e) }
@@ -158,7 +158,7 @@ pub fn Board.unload(edit self, name: Str) fails Refusal {
 
   remaining = @overlays[..position] + @overlays[position + 1..]
   proof @can_spare(position)
-  rebuilt = replay(@base.value, remaining) catch _ { panic("replay is proved not to fail") }
+  rebuilt = replay(@base.value, remaining)
 
   self = Board { base: @base, overlays: remaining, live: Frozen.of(rebuilt) }
 }
@@ -230,17 +230,11 @@ pub fn Board.replace(edit self, take changed: Loaded) fails Refusal {
 
   if changed.contents.is_blank() { fail Refusal.no_text }
   position = @locate(changed.name)
-  if @total_size() - @overlays[position].contents.source.size + changed.contents.source.size
-      > max_total_size {
-    fail Refusal.too_large
-  }
+  @check_room(changed.contents.source.size - @overlays[position].contents.source.size)
 
   overlays = @overlays[..position] + [changed] + @overlays[position + 1..]
   proof history_grows(@base.history, @overlays, position)
-  earlier = replay(@base.value, overlays[..position]) catch _ {
-    panic("replay is proved not to fail")
-  }
-
+  earlier = replay(@base.value, overlays[..position])
   var draft = earlier.with_overlay(changed.name, changed.contents.value) catch e {
     fail Refusal.conflict(e)
   }
@@ -269,10 +263,10 @@ pub fn Board.replace(edit self, take changed: Loaded) fails Refusal {
   self = Board { base: @base, overlays, live: Frozen.of(draft) }
 }
 
-fn Board.total_size(self) -> Int {
-  claim never panics
-
-  @overlays.sum(each => each.contents.source.size)
+// Checks that the loaded texts may grow by this many bytes.
+fn Board.check_room(self, growth: Int) fails Refusal {
+  room = max_total_size - @overlays.sum(each => each.contents.source.size)
+  if growth > room { fail Refusal.too_large }
 }
 
 // Returns the position of the overlay that a command names.
@@ -307,14 +301,13 @@ pub fn Board.blockers(self, position: Size) -> List<Text> {
   names
 }
 
-fn replay(base: Tree, overlays: [Loaded]) -> Tree fails Conflict {
+// Builds the tree again, from overlays that are known to load.
+fn replay(base: Tree, overlays: [Loaded]) -> Tree {
   proved require has_unique_names(base, overlays) and is_allowed(history_of(base.history, overlays))
-  claim never fails
-  claim if succeeds { identical(after_loading(base, overlays), some(result)) }
-  claim if succeeds { has_layers(result, base, overlays) }
-  claim if succeeds {
-    identical(result.history, history_of(base.history, overlays))
-  }
+  claim never panics except ["deep recursion"]
+  claim identical(after_loading(base, overlays), some(result))
+  claim has_layers(result, base, overlays)
+  claim identical(result.history, history_of(base.history, overlays))
 
   var tree = copy base
   for at, each in overlays {
@@ -323,7 +316,7 @@ fn replay(base: Tree, overlays: [Loaded]) -> Tree fails Conflict {
     invariant identical(tree.history, history_of(base.history, overlays[..at]))
 
     proof history_grows(base.history, overlays, at + 1)
-    tree = tree.with_overlay(each.name, each.contents.value)
+    tree = tree.with_overlay(each.name, each.contents.value) catch _ { never }
   }
 
   tree
