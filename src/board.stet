@@ -168,9 +168,11 @@ spec fn Board.history_with(self, position: Int, changed: Loaded) -> [Step] {
   history_of(@base.history, @overlays.first_items(position) + [changed])
 }
 
-// The new text fits within the limit, and loads after the base and the earlier overlays.
-pub spec fn Board.has_place_for(self, position: Int, changed: Loaded) -> Bool {
-  @overlays.get(position) is some(current)
+// The new text isn't blank, fits within the limit, and loads after the base and the earlier
+// overlays.
+pub spec fn Board.can_load_at(self, position: Int, changed: Loaded) -> Bool {
+  changed.has_text()
+    and @overlays.get(position) is some(current)
     and @overlays.sum(each => each.contents.source.size)
         - current.contents.source.size
         + changed.contents.source.size
@@ -187,7 +189,7 @@ pub spec fn Board.broken_by(self, position: Int, changed: Loaded) -> [Text] {
 // However the board came about, I can always send an overlay's own text back.
 pub proof fn Board.takes_same_text(self, position: Int) {
   require 0 <= position < @overlays.size
-  claim @overlays[position].has_text() and @has_place_for(position, @overlays[position])
+  claim @can_load_at(position, @overlays[position])
   claim @broken_by(position, @overlays[position]).is_empty()
 
   history_grows(@base.history, @overlays, position + 1)
@@ -214,11 +216,11 @@ pub fn Board.replace(edit self, take changed: Loaded) fails Refusal {
   claim never panics except ["deep recursion"]
   claim if fails { identical(self, old self) }
   claim identical(@base, old @base)
+  claim (fails :no_text) == not changed.has_text()
   claim match (old self).position_of(changed.name) {
-    _ if not changed.has_text() => fails :no_text
-    none => fails :not_loaded
-    some(at) => if not (old self).has_place_for(at, changed) {
-      fails :too_large | :conflict(_)
+    none => fails :no_text | :not_loaded
+    some(at) => if not (old self).can_load_at(at, changed) {
+      fails :no_text | :too_large | :conflict(_)
     } else if (old self).broken_by(at, changed).is_empty() {
       succeeds
         and identical(@overlays, (old @overlays)[..at] + [changed] + (old @overlays)[at + 1..])
@@ -232,12 +234,41 @@ pub fn Board.replace(edit self, take changed: Loaded) fails Refusal {
   position = @locate(changed.name)
   @check_room(changed.contents.source.size - @overlays[position].contents.source.size)
 
+  var draft = @tree_with(position, changed)
+  broken = @reapply_later(edit draft, position, proof_only(changed))
+  if not broken.is_empty() { fail Refusal.would_break(broken) }
+
   overlays = @overlays[..position] + [changed] + @overlays[position + 1..]
-  proof history_grows(@base.history, @overlays, position)
-  earlier = replay(@base.value, overlays[..position])
-  var draft = earlier.with_overlay(changed.name, changed.contents.value) catch e {
-    fail Refusal.conflict(e)
+  self = Board { base: @base, overlays, live: Frozen.of(draft) }
+}
+
+// Builds the tree up to and including the new text for the overlay at this position.
+fn Board.tree_with(self, position: Size, changed: Loaded) -> Tree fails Refusal {
+  proved require position < @overlays.size and changed.name == @overlays[position].name
+  claim if is_allowed(@history_with(position, changed)) {
+    succeeds and is_tree_of(result, @base.value, @overlays[..position] + [changed])
+  } else {
+    fails :conflict(_)
   }
+
+  proof history_grows(@base.history, @overlays, position)
+  earlier = replay(@base.value, @overlays[..position])
+  earlier.with_overlay(changed.name, changed.contents.value) catch e { fail Refusal.conflict(e) }
+}
+
+// Applies each overlay after this position to the draft, and returns the broken ones, which it
+// leaves out.
+fn Board.reapply_later(
+  self,
+  edit draft: Tree,
+  position: Size,
+  changed: ProofOnly<Loaded>,
+) -> List<Broken> {
+  spec overlays = @overlays[..position] + [changed] + @overlays[position + 1..]
+  proved require position < @overlays.size and changed.name == @overlays[position].name
+  proved require is_tree_of(draft, @base.value, @overlays[..position] + [changed])
+  claim result.map(each => each.name) == @broken_by(position, changed)
+  claim if result.is_empty() { is_tree_of(draft, @base.value, overlays) }
 
   var broken = List<Broken>()
   spec start = draft.history
@@ -259,8 +290,7 @@ pub fn Board.replace(edit self, take changed: Loaded) fails Refusal {
     }
   }
 
-  if not broken.is_empty() { fail Refusal.would_break(broken) }
-  self = Board { base: @base, overlays, live: Frozen.of(draft) }
+  broken
 }
 
 // Checks that the loaded texts may grow by this many bytes.

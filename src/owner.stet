@@ -86,7 +86,7 @@ spec fn is_right(reply: Str, request: Request, earlier: Board) -> Bool {
     }
     :load(added) => reply.starts_with(if earlier.accepts(added) { "ok" } else { "refused" })
     :replace(changed) => match earlier.position_of(changed.name) {
-      some(at) if earlier.has_place_for(at, changed) => {
+      some(at) if earlier.can_load_at(at, changed) => {
         broken = earlier.broken_by(at, changed)
         if broken.is_empty() {
           reply.starts_with("ok")
