@@ -284,7 +284,7 @@ fn Board.reapply_later(
       is_tree_of(draft, @base.value, overlays[..position + 1 + at])
     }
 
-    proof @has_nodes_of(position + 1 + at)
+    proof @first_pass_stays(position + 1 + at)
     draft.reapply(later.name, later.contents.value, @live.value) catch reason {
       broken.push(Broken { name: later.name, reason })
     }

@@ -93,11 +93,11 @@ spec fn is_tree_of(tree: Tree, base: Tree, overlays: [Loaded]) -> Bool {
     and has_layers(tree, base, overlays)
 }
 
-proof fn Board.has_nodes_of(self, position: Int) {
+proof fn Board.first_pass_stays(self, position: Int) {
   require 0 <= position < @overlays.size
 
   spec loaded = @overlays[position]
-  claim history.has_nodes_of(@live.history, loaded.name, loaded.contents.fragments)
+  claim history.has_first_pass_of(@live.history, loaded.name, loaded.contents.fragments)
 
   history_grows(@base.history, @overlays, position + 1)
   before = history_of(@base.history, @overlays[..position])

@@ -77,7 +77,7 @@ pub fn source_of(edits: [Edit]) -> Text {
 pub type Refusal { reason: Text }
 
 // One `name { };` or `label:` in an overlay's text.
-data Place { user: Text, what: Text, found_anothers: Bool }
+data Mention { user: Text, what: Text, found_anothers: Bool }
 
 // Nodes are known by their paths, and the root's is empty.
 data ModelTree {
@@ -85,13 +85,13 @@ data ModelTree {
   labels: Map<LabelName, (Text, Text)> = Map(),  // each one's path and maker
   properties: Map<(Text, PropertyName), Text> = Map(),
   references: Set<(Text, Text, Text)> = Set(),  // the user, the maker and what's referenced
-  places: List<Place> = [],
+  mentions: List<Mention> = [],
 }
 
 fn ModelTree.note_labels(edit self, user: Str, body: Body) {
   for label in body.labels {
     found_anothers = @labels.get(label) is some((_, maker)) and maker != user
-    @places.push(Place { user, what: "label {label}", found_anothers })
+    @mentions.push(Mention { user, what: "label {label}", found_anothers })
   }
 }
 
@@ -137,7 +137,7 @@ fn ModelTree.open(edit self, user: Str, path: Str, body: Body) -> List<(Text, Se
     if child.count("/") > 32 { fail Refusal { reason: "nodes may be at most 32 deep" } }
     @note_labels(user, inner)  // They're written before the name.
     found_anothers = @node_makers.get(child) is some(maker) and maker != user
-    @places.push(Place { user, what: "node {child}", found_anothers })
+    @mentions.push(Mention { user, what: "node {child}", found_anothers })
     if @visit(user, child) is none { @node_makers[child] = user }
     settings.append(@open(user, child, inner))
   }
@@ -214,8 +214,8 @@ fn Model.tree(self) -> ModelTree {
 fn ModelTree.with_unbroken(self, user: Str, edits: [Edit], live: ModelTree) -> ModelTree {
   var tried = copy self
   tried.apply(user, edits)
-  before = live.places.filter(place => place.user == user)
-  for at, now in tried.places.filter(place => place.user == user) {
+  before = live.mentions.filter(each => each.user == user)
+  for at, now in tried.mentions.filter(each => each.user == user) {
     if before[at].found_anothers and not now.found_anothers {
       fail Refusal { reason: "there is no {now.what}" }
     }

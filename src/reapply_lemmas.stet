@@ -1,8 +1,8 @@
 // Facts about histories that the proofs of Tree.reapply need.
 part of history
 
-// The overlay's targets, nodes and labels are all there.
-pub spec fn has_nodes_of(history: [Step], by: Str, fragments: [Fragment]) -> Bool {
+// All that the overlay's first pass needs or adds is there: its targets, nodes and labels.
+pub spec fn has_first_pass_of(history: [Step], by: Str, fragments: [Fragment]) -> Bool {
   every each in fragments {
     exists(history, named_by(each.target))
       and has_added(history, node_steps(by, start_of(history, each.target), each.block))
@@ -11,7 +11,7 @@ pub spec fn has_nodes_of(history: [Step], by: Str, fragments: [Fragment]) -> Boo
 
 pub proof fn nodes_stay(start: [Step], by: Str, fragments: [Fragment], whole: [Step]) {
   require (start + first_pass(start, by, fragments)).is_prefix_of(whole), is_allowed(whole)
-  claim has_nodes_of(whole, by, fragments)
+  claim has_first_pass_of(whole, by, fragments)
 
   if fragments.last() is some(last) {
     earlier = fragments[..fragments.size - 1]

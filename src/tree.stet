@@ -153,12 +153,12 @@ pub fn Tree.node(self, id: Id<Node>) -> read Node { @nodes.at(id) }
 pub fn Tree.children_of(self, node: Id<Node>) -> [Id<Node>] {
   claim if @nodes.has(node) {
     every name: Text {
-      path = NodePath.child(@place_of(node), name)
+      path = NodePath.child(@node_path(node), name)
       exists(@history, :node(path)) == any child in result { @is_at(child, path) }
     }
   }
 
-  claim every child in result { @is_at(child, :child(@place_of(node), @node(child).name)) }
+  claim every child in result { @is_at(child, :child(@node_path(node), @node(child).name)) }
 
   @children.members_of(node)
 }
@@ -166,7 +166,7 @@ pub fn Tree.children_of(self, node: Id<Node>) -> [Id<Node>] {
 pub fn Tree.labels_of(self, node: Id<Node>) -> List<Text> {
   claim if @nodes.has(node) {
     every label: Text {
-      result.has(label) == (holder_of(@history, label) == @place_of(node))
+      result.has(label) == (holder_of(@history, label) == @node_path(node))
     }
   }
 
@@ -229,8 +229,8 @@ pub fn Tree.with_overlay(take self, name: Str, applied: Overlay) -> Tree fails C
   layer = tree.layers.add(name, Layer {}) else fail Conflict.already_loaded
 
   // Properties come last, since they may refer to what's further down in the overlay.
-  targets = tree.add_all_nodes(layer, applied.fragments)
-  tree.set_all_properties(layer, targets, applied.fragments)
+  starts = tree.add_all_nodes(layer, applied.fragments)
+  tree.set_all_properties(layer, starts, applied.fragments)
   tree
 }
 
@@ -241,12 +241,12 @@ fn Tree.add_all_nodes(edit self, layer: Id<Layer>, fragments: [Fragment]) -> Lis
   spec steps = history.first_pass(old @history, by, fragments)
   proved require @layers.has(layer)
   claim if succeeds { @took(old self, steps) } else { (old self).refuses(steps) }
-  claim if succeeds { @has_targets(by, result, fragments) } else { @took_part(old self, steps) }
+  claim if succeeds { @has_starts(by, result, fragments) } else { @took_part(old self, steps) }
 
-  var targets = List<Id<Node>>()
+  var starts = List<Id<Node>>()
   for at, fragment in fragments {
     invariant @took(old self, history.first_pass(old @history, by, fragments[..at]))
-    invariant @has_targets(by, targets, fragments[..at])
+    invariant @has_starts(by, starts, fragments[..at])
 
     spec reaching = history.target_steps(by, fragment.target)
     spec below = history.node_steps(by, start_of(@history, fragment.target), fragment.block)
@@ -256,25 +256,25 @@ fn Tree.add_all_nodes(edit self, layer: Id<Layer>, fragments: [Fragment]) -> Lis
     node = @use_target(layer, fragment.target) else fail Conflict.missing(:node(fragment.target))
     proof history.steps_add(@history, below)
     @add_nodes_and_labels(layer, node, fragment.block)
-    targets.push(node)
+    starts.push(node)
   }
 
-  targets
+  starts
 }
 
-fn Tree.set_all_properties(edit self, layer: Id<Layer>, targets: [Id<Node>], fragments: [Fragment])
+fn Tree.set_all_properties(edit self, layer: Id<Layer>, starts: [Id<Node>], fragments: [Fragment])
     fails Conflict {
   spec by = (old self).name_of(layer)
   spec steps = history.second_pass(old @history, by, fragments)
-  proved require @layers.has(layer) and @has_targets(by, targets, fragments)
+  proved require @layers.has(layer) and @has_starts(by, starts, fragments)
   claim if succeeds { @took(old self, steps) } else { (old self).refuses(steps) }
 
   for at, fragment in fragments {
     invariant @took(old self, history.second_pass(old @history, by, fragments[..at]))
 
-    spec below = history.property_steps(by, @place_of(targets[at]), fragment.block)
+    spec below = history.property_steps(by, @node_path(starts[at]), fragment.block)
     prove @is_due(below, old self, steps)
-    @set_properties(layer, targets[at], fragment.block)
+    @set_properties(layer, starts[at], fragment.block)
   }
 }
 
@@ -286,7 +286,7 @@ fn Tree.use_target(edit self, layer: Id<Layer>, target: Target) -> Id<Node>? {
   claim if result is none { (old self).refuses(steps) } else { @took(old self, steps) }
   claim if result is none { @took_part(old self, steps) }
   claim if result is some(node) {
-    @is_target(node, target) and @is_at(node, start_of(old @history, target))
+    @is_start(node, target) and @is_at(node, start_of(old @history, target))
   }
 
   match target {
@@ -297,7 +297,7 @@ fn Tree.use_target(edit self, layer: Id<Layer>, target: Target) -> Id<Node>? {
         invariant @took(old self, history.path_steps(by, names[..at]))
         invariant @is_at(node, history.path_from(names[..at]))
 
-        spec next = Step { by, action: :need(:node(:child(@place_of(node), name))) }
+        spec next = Step { by, action: :need(:node(:child(@node_path(node), name))) }
         proof history.path_steps_grow(by, names, at + 1)
         prove @is_due([next], old self, steps)
         node = try @use_child(layer, node, name)
@@ -314,7 +314,7 @@ fn Tree.use_label(edit self, layer: Id<Layer>, name: Str) -> Id<Node>? {
   proved require @layers.has(layer)
   claim if result is none { (old self).refuses([step]) } else { @took(old self, [step]) }
   claim if result is some(node) {
-    @nodes.has(node) and holder_of(old @history, name) == @place_of(node)
+    @nodes.has(node) and holder_of(old @history, name) == @node_path(node)
   }
 
   label = try @labels.find(name)
@@ -326,7 +326,7 @@ fn Tree.use_label(edit self, layer: Id<Layer>, name: Str) -> Id<Node>? {
 }
 
 fn Tree.use_child(edit self, layer: Id<Layer>, parent: Id<Node>, name: Str) -> Id<Node>? {
-  spec path = NodePath.child((old self).place_of(parent), name)
+  spec path = NodePath.child((old self).node_path(parent), name)
   spec step = Step { by: (old self).name_of(layer), action: :need(:node(path)) }
   proved require @layers.has(layer) and @nodes.has(parent)
   claim if result is none { (old self).refuses([step]) } else { @took(old self, [step]) }
@@ -341,7 +341,7 @@ fn Tree.use_child(edit self, layer: Id<Layer>, parent: Id<Node>, name: Str) -> I
 fn Tree.add_nodes_and_labels(edit self, layer: Id<Layer>, node: Id<Node>, block: Block)
     fails Conflict {
   spec by = (old self).name_of(layer)
-  spec path = (old self).place_of(node)
+  spec path = (old self).node_path(node)
   spec steps = history.node_steps(by, path, block)
   proved require @layers.has(layer) and @nodes.has(node)
   claim if succeeds { @took(old self, steps) } else { (old self).refuses(steps) }
@@ -374,7 +374,7 @@ fn Tree.add_nodes_and_labels(edit self, layer: Id<Layer>, node: Id<Node>, block:
 // Returns the child of that name, and adds it first if it's missing.
 fn Tree.open_child(edit self, layer: Id<Layer>, parent: Id<Node>, name: Str) -> Id<Node>
     fails Conflict {
-  spec above = (old self).place_of(parent)
+  spec above = (old self).node_path(parent)
   spec path = NodePath.child(above, name)
   spec step = Step { by: (old self).name_of(layer), action: :open(above, name) }
   proved require @layers.has(layer) and @nodes.has(parent)
@@ -404,7 +404,7 @@ fn Tree.open_child(edit self, layer: Id<Layer>, parent: Id<Node>, name: Str) -> 
 }
 
 fn Tree.add_label(edit self, layer: Id<Layer>, node: Id<Node>, name: Str) fails Conflict {
-  spec path = (old self).place_of(node)
+  spec path = (old self).node_path(node)
   spec step = Step { by: (old self).name_of(layer), action: :put_label(path, name) }
   proved require @layers.has(layer) and @nodes.has(node)
   claim if succeeds { @took(old self, [step]) } else { (old self).refuses([step]) }
@@ -426,9 +426,9 @@ fn Tree.add_label(edit self, layer: Id<Layer>, node: Id<Node>, name: Str) fails 
 
 fn Tree.set_properties(edit self, layer: Id<Layer>, node: Id<Node>, block: Block) fails Conflict {
   spec by = (old self).name_of(layer)
-  spec path = (old self).place_of(node)
+  spec path = (old self).node_path(node)
   spec steps = history.property_steps(by, path, block)
-  proved require @layers.has(layer) and @nodes.has(node) and @has_nodes(by, node, block)
+  proved require @layers.has(layer) and @nodes.has(node) and @has_nodes_and_labels(by, node, block)
   claim if succeeds { @took(old self, steps) } else { (old self).refuses(steps) }
 
   for at, property in block.properties {
@@ -453,7 +453,7 @@ fn Tree.set_properties(edit self, layer: Id<Layer>, node: Id<Node>, block: Block
 fn Tree.set_property(edit self, layer: Id<Layer>, node: Id<Node>, property: Property)
     fails Conflict {
   spec by = (old self).name_of(layer)
-  spec path = (old self).place_of(node)
+  spec path = (old self).node_path(node)
   spec steps = history.setting_steps(by, path, property)
   proved require @layers.has(layer) and @nodes.has(node)
   claim if succeeds { @took(old self, steps) } else { (old self).refuses(steps) }

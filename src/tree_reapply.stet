@@ -6,7 +6,7 @@ part of tree
 pub fn Tree.reapply(edit self, name: Str, applied: Overlay, previous: Tree) fails Conflict {
   spec steps = history.steps_of(old @history, name, applied)
   proved require not @has_layer(name)
-  proved require history.has_nodes_of(previous.history, name, applied.fragments)
+  proved require history.has_first_pass_of(previous.history, name, applied.fragments)
   claim fails == history.is_broken(previous.history, old @history, name, applied)
   claim identical(@history, if succeeds { old @history + steps } else { old @history })
   claim every other: Text {
@@ -21,22 +21,22 @@ pub fn Tree.reapply(edit self, name: Str, applied: Overlay, previous: Tree) fail
   layer = @layers.add(name, Layer {}) else fail Conflict.already_loaded
 
   // Every check comes before the first property is set, since that can't be undone.
-  targets = {
-    starts = @add_all_nodes(layer, applied.fragments)
+  starts = {
+    reached = @add_all_nodes(layer, applied.fragments)
     proof history.second_pass_needs_targets(@history, name, applied.fragments)
     for fragment in applied.fragments { @check_values(fragment.block) }
     if @find_lost(name, applied, previous) is some(lost) {
       fail Conflict.missing(@as_missing(lost))
     }
 
-    starts
+    reached
   } catch conflict {
     proof history.first_pass_sets_nothing(old @history, name, applied.fragments)
     @remove_layer(layer, proof_only(old self))
     fail conflict
   }
 
-  @set_all_properties(layer, targets, applied.fragments)
+  @set_all_properties(layer, starts, applied.fragments)
 }
 
 // Fails just as `set_properties` would.
@@ -55,8 +55,8 @@ fn Tree.check_values(self, block: Block) fails Conflict {
 // Returns what the layer has added itself at the first place in its text where, in `previous`, it
 // found another's node or label.
 fn Tree.find_lost(self, name: Str, applied: Overlay, previous: Tree) -> Reference? {
-  proved require history.has_nodes_of(@history, name, applied.fragments)
-  proved require history.has_nodes_of(previous.history, name, applied.fragments)
+  proved require history.has_first_pass_of(@history, name, applied.fragments)
+  proved require history.has_first_pass_of(previous.history, name, applied.fragments)
   claim (result is not none)
     == history.has_lost(previous.history, @history, name, applied.fragments)
   claim if result is some(lost) { @thing_at(lost) is not none }
@@ -91,7 +91,7 @@ fn Tree.is_added_by(self, reference: Reference, name: Str) -> Bool {
 // Returns what each `label:` and each `name { };` stands for, in the order they're written. The
 // overlay's nodes and labels have to be in the tree.
 fn Tree.mentions(self, by: ProofOnly<Text>, applied: Overlay) -> List<Reference> {
-  proved require history.has_nodes_of(@history, by, applied.fragments)
+  proved require history.has_first_pass_of(@history, by, applied.fragments)
   claim @stands_for(result, history.mentions(@history, applied.fragments))
 
   var found = List<Reference>()
@@ -122,8 +122,8 @@ fn Tree.list_children(
   parent: Id<Node>,
   block: Block,
 ) {
-  spec path = @place_of(parent)
-  proved require @nodes.has(parent) and @has_nodes(by, parent, block)
+  spec path = @node_path(parent)
+  proved require @nodes.has(parent) and @has_nodes_and_labels(by, parent, block)
   claim @has_listed(old found, found, history.child_mentions(path, block.children))
 
   for at, child in block.children {
@@ -164,7 +164,7 @@ fn Tree.remove_layer(edit self, layer: Id<Layer>, earlier: ProofOnly<Tree>) {
   }
 
   prove every id: Id<Node> {
-    if @nodes.has(id) { @place_of(id) == (old self).place_of(id) }
+    if @nodes.has(id) { @node_path(id) == (old self).node_path(id) }
   }
 
   prove every id: Id<Node> {

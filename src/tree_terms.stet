@@ -5,7 +5,7 @@ spec fn Tree.is_at(self, id: Id<Node>, path: NodePath) -> Bool {
   @nodes.get(id) is some(node) and node.path == path
 }
 
-spec fn Tree.place_of(self, id: Id<Node>) -> NodePath {
+spec fn Tree.node_path(self, id: Id<Node>) -> NodePath {
   if @nodes.get(id) is some(node) { node.path } else { :root }
 }
 
@@ -70,7 +70,7 @@ spec fn Tree.nodes_match_history(self) -> Bool {
     })
     and (every a: Id<Node> {
       every b: Id<Node> {
-        if @nodes.has(a) and @nodes.has(b) and @place_of(a) == @place_of(b) { a == b }
+        if @nodes.has(a) and @nodes.has(b) and @node_path(a) == @node_path(b) { a == b }
       }
     })
 }
@@ -79,7 +79,7 @@ spec fn Tree.nodes_match_history(self) -> Bool {
 spec fn Tree.children_match_history(self) -> Bool {
   every parent: Id<Node> {
     every name: Text {
-      path = NodePath.child(@place_of(parent), name)
+      path = NodePath.child(@node_path(parent), name)
       match @nodes.find(Place { parent, name }) {
         some(child) => @nodes.has(parent) and @is_at(child, path)
         none => not (@nodes.has(parent) and exists(@history, :node(path)))
@@ -92,7 +92,7 @@ spec fn Tree.parents_match_paths(self) -> Bool {
   every id: Id<Node> {
     if @nodes.get(id) is some(node) {
       match @children.owner_of(id) {
-        some(parent) => node.path == :child(@place_of(parent), node.name)
+        some(parent) => node.path == :child(@node_path(parent), node.name)
         none => node.path == :root
       }
     }
@@ -103,7 +103,7 @@ spec fn Tree.labels_match_history(self) -> Bool {
   every name: Text {
     match @labels.find(name) {
       some(label) =>
-        @node_labels.owner_of(label) is some(node) and holder_of(@history, name) == @place_of(node)
+        @node_labels.owner_of(label) is some(node) and holder_of(@history, name) == @node_path(node)
       none => holder_of(@history, name) is none
     }
   }
@@ -193,7 +193,7 @@ spec fn Tree.is_due(self, next: [Step], earlier: Tree, steps: [Step]) -> Bool {
 
 spec fn Tree.grew_from(self, earlier: Tree) -> Bool {
   (every node: Id<Node> {
-    if earlier.nodes.has(node) { @is_at(node, earlier.place_of(node)) }
+    if earlier.nodes.has(node) { @is_at(node, earlier.node_path(node)) }
   })
     and (every label: Text {
       if holder_of(earlier.history, label) is some(holder) { holder_of(@history, label) == holder }
@@ -205,17 +205,17 @@ spec fn Tree.grew_from(self, earlier: Tree) -> Bool {
 }
 
 // The first pass has been over these fragments, and started each at the node that's listed for it.
-spec fn Tree.has_targets(self, by: Str, targets: [Id<Node>], fragments: [Fragment]) -> Bool {
-  targets.size == fragments.size and every at, node in targets {
-    @is_target(node, fragments[at].target) and @has_nodes(by, node, fragments[at].block)
+spec fn Tree.has_starts(self, by: Str, starts: [Id<Node>], fragments: [Fragment]) -> Bool {
+  starts.size == fragments.size and every at, node in starts {
+    @is_start(node, fragments[at].target) and @has_nodes_and_labels(by, node, fragments[at].block)
   }
 }
 
-spec fn Tree.has_nodes(self, by: Str, node: Id<Node>, block: Block) -> Bool {
-  history.has_added(@history, history.node_steps(by, @place_of(node), block))
+spec fn Tree.has_nodes_and_labels(self, by: Str, node: Id<Node>, block: Block) -> Bool {
+  history.has_added(@history, history.node_steps(by, @node_path(node), block))
 }
 
-spec fn Tree.is_target(self, node: Id<Node>, target: Target) -> Bool {
+spec fn Tree.is_start(self, node: Id<Node>, target: Target) -> Bool {
   exists(@history, history.named_by(target)) and @is_at(node, start_of(@history, target))
 }
 
@@ -280,7 +280,7 @@ proof fn Tree.layer_is_removable(self, layer: Id<Layer>, earlier: Tree) {
 
   claim every parent: Id<Node> {
     every name: Text {
-      if @nodes.has(parent) and exists(earlier.history, :node(:child(@place_of(parent), name))) {
+      if @nodes.has(parent) and exists(earlier.history, :node(:child(@node_path(parent), name))) {
         @nodes.find(Place { parent, name }) is some(child) and @layer_nodes.owner_of(child) != layer
       }
     }
