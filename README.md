@@ -191,4 +191,5 @@ Only tested:
 | tree_reapply.stet | how a replace tries each later overlay, and takes a broken one out again |
 | overlay.stet, value.stet, target.stet, names.stet, comments.stet | the source language |
 | history.stet | what overlays mean, for the proofs; none of it runs |
-| tree_terms.stet, history_lemmas.stet, reapply_lemmas.stet, board_lemmas.stet | the proofs' terms and lemmas |
+| `*_terms.stet` | the other terms that claims and contracts use; none of it runs |
+| `*_lemmas.stet` | steps of the proofs, which promise nothing by themselves |

@@ -2,7 +2,7 @@
 //
 // An overlay's text stands for a list of small steps. A history is the steps of the base and then
 // of each loaded overlay, and it decides all that's in the tree.
-part history_lemmas, reapply_lemmas
+part history_lemmas, reapply_lemmas, reapply_terms
 
 import ./overlay { Block, Child, Fragment, Overlay, Property }
 import ./target { Target, max_node_depth }

@@ -1,14 +1,6 @@
 // Facts about histories that the proofs of Tree.reapply need.
 part of history
 
-// All that the overlay's first pass needs or adds is there: its targets, nodes and labels.
-pub spec fn has_first_pass_of(history: [Step], by: Str, fragments: [Fragment]) -> Bool {
-  every each in fragments {
-    exists(history, named_by(each.target))
-      and has_added(history, node_steps(by, start_of(history, each.target), each.block))
-  }
-}
-
 pub proof fn nodes_stay(start: [Step], by: Str, fragments: [Fragment], whole: [Step]) {
   require (start + first_pass(start, by, fragments)).is_prefix_of(whole), is_allowed(whole)
   claim has_first_pass_of(whole, by, fragments)
@@ -56,12 +48,6 @@ pub proof fn labels_were_added(history: [Step], by: Str, path: NodePath, block: 
 }
 
 // The second pass is allowed just when all that its values point at exists.
-
-pub spec fn resolves(history: [Step], block: Block) -> Bool {
-  (every property in block.properties {
-    every target in property.value.target_list() { exists(history, named_by(target)) }
-  }) and every child in block.children { resolves(history, child.block) }
-}
 
 spec fn adds_nothing(steps: [Step]) -> Bool {
   every step in steps { step.action.adds() is none }
@@ -147,10 +133,6 @@ pub proof fn second_pass_needs_targets(history: [Step], by: Str, fragments: [Fra
 
 // Any part of a first pass can be undone, by taking out what it added and what it referenced.
 
-pub spec fn sets_nothing(steps: [Step]) -> Bool {
-  every step in steps { step.action is not :set(_, _, _) }
-}
-
 proof fn node_steps_set_nothing(by: Str, path: NodePath, block: Block) {
   claim sets_nothing(node_steps(by, path, block))
 
@@ -175,14 +157,6 @@ pub proof fn first_pass_sets_nothing(history: [Step], by: Str, fragments: [Fragm
     node_steps_set_nothing(by, start, last.block)
     if last.target is :path(names) { path_steps_set_nothing(by, names) }
   }
-}
-
-// `whole` is `start` and then some steps by a new overlay, none of which sets a property.
-pub spec fn only_adds_to(whole: [Step], start: [Step], by: Str) -> Bool {
-  start.is_prefix_of(whole)
-    and not has_steps_by(start, by)
-    and are_by(whole[start.size..], by)
-    and sets_nothing(whole[start.size..])
 }
 
 pub proof fn undoing(whole: [Step], start: [Step], by: Str) {

@@ -1,5 +1,5 @@
 // The tree of nodes that describes a board, and how an overlay is applied to it.
-part tree_reapply, tree_terms
+part tree_lemmas, tree_reapply, tree_terms
 
 import idmap { Groups, Id, ManyToMany, NamedIdMap }
 import ./history {
