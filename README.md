@@ -128,9 +128,18 @@ it would now add a node or a label where it used to find another's. The reply na
 
 ## What's proved and what's tested
 
-The proofs start once a command and its text have been parsed. They're checked against
-src/history.stet, which says what an overlay adds, what it references, when it has to be refused, and
-when a replace breaks it. So read that file to judge them.
+The proofs start once a command and its text have been parsed. To judge them, read the claims and
+the terms that they're stated in:
+
+| In src/ | What it says |
+|-|-|
+| history.stet | what an overlay adds and references, when it can't load, and when a replace breaks it |
+| board_terms.stet | which loads and replaces are accepted, and what tree the loaded overlays stand for |
+| owner_terms.stet | which reply each change gets, and what that reply means |
+| tree_terms.stet | what it means for a tree to hold just what its overlays call for |
+
+The claims are in owner.stet, board.stet, tree.stet and overlay.stet. overlay.stet also defines a text
+that's safe to show, and value.stet what a value refers to.
 
 Any request can still run out of memory or stack. It then gets an error in place of the answer that's
 promised here, and changes nothing.

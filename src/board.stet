@@ -1,5 +1,5 @@
 // The loaded overlays and the live tree that they make.
-part board_lemmas
+part board_lemmas, board_terms
 
 import ./history {
   Step, has_steps_by, is_allowed, is_broken, is_spare, references, steps_of, without,
@@ -12,11 +12,6 @@ pub const max_overlays = 1000
 pub const max_total_size = 4 << 20
 
 pub data Loaded { name: Text, contents: Frozen<Overlay> }
-
-// It has something besides spaces, tabs and line endings, if only a comment.
-pub spec fn Loaded.has_text(self) -> Bool {
-  any byte in @contents.source.bytes { byte is not ' ' | '\t' | '\r' | '\n' }
-}
 
 // The large parts are frozen, so a Board is cheap to copy.
 pub type Board {
@@ -38,32 +33,6 @@ pub type Board {
 
   claim @overlays.size <= max_overlays
   claim @overlays.sum(each => each.contents.source.size) <= max_total_size
-
-spec fn history_of(base: [Step], overlays: [Loaded]) -> [Step] {
-  last = overlays.last() else return base
-  earlier = history_of(base, overlays[..overlays.size - 1])
-  earlier + steps_of(earlier, last.name, last.contents.value)
-}
-
-spec fn has_unique_names(base: Tree, overlays: [Loaded]) -> Bool {
-  every at, each in overlays {
-    not base.has_layer(each.name) and every earlier in 0..at { overlays[earlier].name != each.name }
-  }
-}
-
-spec fn has_layers(live: Tree, base: Tree, overlays: [Loaded]) -> Bool {
-  every name: Text {
-    live.has_layer(name) == (base.has_layer(name) or any each in overlays { each.name == name })
-  }
-}
-
-// This is none if one of the loads would be refused.
-spec fn after_loading(base: Tree, overlays: [Loaded]) -> Tree? {
-  last = overlays.last() else return base
-  earlier = try after_loading(base, overlays[..overlays.size - 1])
-  if earlier.with_overlay(last.name, last.contents.value) returns tree { return tree }
-  none
-}
 
 // Why the board won't do what it's asked.
 pub type Refusal =
@@ -99,18 +68,6 @@ pub fn Board.new(take tree: Tree) -> Board {
 
   base = Frozen.of(tree)
   Board { base, live: base }
-}
-
-// An overlay is accepted if it has text, there's room, its name is free, and each of its steps is
-// allowed.
-pub spec fn Board.accepts(self, added: Loaded) -> Bool {
-  added.has_text()
-    and @overlays.size < max_overlays
-    and @overlays.sum(each => each.contents.source.size) + added.contents.source.size
-      <= max_total_size
-    and not @base.has_layer(added.name)
-    and (every each in @overlays { each.name != added.name })
-    and is_allowed(@live.history + steps_of(@live.history, added.name, added.contents.value))
 }
 
 pub fn Board.load(edit self, take added: Loaded) fails Refusal {
@@ -163,53 +120,6 @@ pub fn Board.unload(edit self, name: Str) fails Refusal {
   self = Board { base: @base, overlays: remaining, live: Frozen.of(rebuilt) }
 }
 
-// The history up to and including the new text for the overlay at this position.
-spec fn Board.history_with(self, position: Int, changed: Loaded) -> [Step] {
-  history_of(@base.history, @overlays.first_items(position) + [changed])
-}
-
-// The new text isn't blank, fits within the limit, and loads after the base and the earlier
-// overlays.
-pub spec fn Board.can_load_at(self, position: Int, changed: Loaded) -> Bool {
-  changed.has_text()
-    and @overlays.get(position) is some(current)
-    and @overlays.sum(each => each.contents.source.size)
-        - current.contents.source.size
-        + changed.contents.source.size
-      <= max_total_size
-    and is_allowed(@history_with(position, changed))
-}
-
-// The names of the later overlays that the new text would break, oldest first.
-pub spec fn Board.broken_by(self, position: Int, changed: Loaded) -> [Text] {
-  if not 0 <= position < @overlays.size { return [] }
-  trial_of(@live.history, @history_with(position, changed), @overlays[position + 1..]).broken
-}
-
-// However the board came about, I can always send an overlay's own text back.
-pub proof fn Board.takes_same_text(self, position: Int) {
-  require 0 <= position < @overlays.size
-  claim @can_load_at(position, @overlays[position])
-  claim @broken_by(position, @overlays[position]).is_empty()
-
-  history_grows(@base.history, @overlays, position + 1)
-  @same_text_breaks_none_of(position, @overlays.size)
-}
-
-spec data Trial { history: List<Step>, broken: List<Text> }
-
-// Tries the overlays in order, each without the broken ones before it.
-spec fn trial_of(was: [Step], start: [Step], overlays: [Loaded]) -> Trial {
-  last = overlays.last() else return Trial { history: start, broken: [] }
-  so_far = trial_of(was, start, overlays[..overlays.size - 1])
-  if is_broken(was, so_far.history, last.name, last.contents.value) {
-    return Trial { history: so_far.history, broken: so_far.broken + [last.name] }
-  }
-
-  steps = steps_of(so_far.history, last.name, last.contents.value)
-  Trial { history: so_far.history + steps, broken: so_far.broken }
-}
-
 // Swaps in new text for the loaded overlay of the same name. As for an unload, the tree is built
 // again from the base.
 pub fn Board.replace(edit self, take changed: Loaded) fails Refusal {
@@ -240,6 +150,16 @@ pub fn Board.replace(edit self, take changed: Loaded) fails Refusal {
 
   overlays = @overlays[..position] + [changed] + @overlays[position + 1..]
   self = Board { base: @base, overlays, live: Frozen.of(draft) }
+}
+
+// However the board came about, I can always send an overlay's own text back.
+pub proof fn Board.takes_same_text(self, position: Int) {
+  require 0 <= position < @overlays.size
+  claim @can_load_at(position, @overlays[position])
+  claim @broken_by(position, @overlays[position]).is_empty()
+
+  history_grows(@base.history, @overlays, position + 1)
+  @same_text_breaks_none_of(position, @overlays.size)
 }
 
 // Builds the tree up to and including the new text for the overlay at this position.

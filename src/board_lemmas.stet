@@ -87,12 +87,6 @@ proof fn others_are_kept(base: [Step], overlays: [Loaded], position: Int) {
   }
 }
 
-spec fn is_tree_of(tree: Tree, base: Tree, overlays: [Loaded]) -> Bool {
-  (if after_loading(base, overlays) is some(loaded) { identical(loaded, tree) })
-    and identical(tree.history, history_of(base.history, overlays))
-    and has_layers(tree, base, overlays)
-}
-
 proof fn Board.first_pass_stays(self, position: Int) {
   require 0 <= position < @overlays.size
 
