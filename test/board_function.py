@@ -4,7 +4,6 @@
 The pauses only outlast the server's time limits if slow/board_function.sh passes --long-pauses.
 """
 import itertools
-import os
 import pathlib
 import re
 import socket
@@ -13,7 +12,8 @@ import subprocess
 import sys
 import time
 
-PORT = int(os.environ["PORT"])
+from built_server import PORT, running
+
 README = (pathlib.Path(__file__).resolve().parent.parent / "README.md").read_text()
 FUNCTION = re.search(r"^    board\(\) .*?\n\n", README, re.MULTILINE | re.DOTALL)[0]
 OK = b"ok\n.\n"
@@ -112,13 +112,7 @@ for size, is_typing in itertools.product([0, 70_000, 230_746, 4_800_000, 95_000_
     replies_wait_for_nobody(size, is_typing)
 lost_connection_is_a_failure()
 
-command = [os.environ["PROGRAM"], "--listen", f"127.0.0.1:{PORT}"]
-server = subprocess.Popen(command, stdout=subprocess.PIPE)
-try:
-    assert server.stdout.readline().startswith(b"listening")
+with running():
     dumps_are_taken_before_they_are_read()
     if "--long-pauses" in sys.argv:
         long_pauses()
-finally:
-    server.kill()
-    server.wait()

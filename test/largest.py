@@ -5,15 +5,15 @@ A development build checks all of an IdMap at each addition, which takes minutes
 trees. So those have 2,000 nodes to an overlay, unless slow/largest.sh passes --all-nodes.
 """
 import itertools
-import os
 import socket
 import string
 import subprocess
 import sys
 import time
 
+from built_server import COMMAND, PORT, running
+
 MAX_SOURCE = 1 << 20
-PORT = int(os.environ["PORT"])
 SHORT_NAMES = ["".join(letters) for letters in itertools.product(string.ascii_letters, repeat=3)]
 ALL_NODES = "--all-nodes" in sys.argv
 LEAVES = SHORT_NAMES + [f"{name}0" for name in SHORT_NAMES[:29_000]]  # about as many as fit
@@ -237,7 +237,7 @@ def control_character_in_base():
     line_count = (MAX_SOURCE - 1 - len(source)) // 2
     with open("stray.dts", "w", newline="") as base:
         base.write((source + "\r\n" * line_count).rjust(MAX_SOURCE - 1) + "\r")
-    command = [os.environ["PROGRAM"], "--listen", f"127.0.0.1:{PORT}", "--base", "stray.dts"]
+    command = [*COMMAND, "--base", "stray.dts"]
     server = subprocess.run(command, capture_output=True, text=True, timeout=120)
     assert server.returncode == 2
     assert f"remove this control character, on line {line_count + 1}, column 1" in server.stderr
@@ -299,14 +299,8 @@ def out_of_memory(shell):
 
 
 def run(scenario, options=(), settings=()):
-    command = [os.environ["PROGRAM"], "--listen", f"127.0.0.1:{PORT}", *options]
-    server = subprocess.Popen(command, stdout=subprocess.PIPE, env={**os.environ, **dict(settings)})
-    try:
-        assert server.stdout.readline().startswith(b"listening")
-        scenario(Shell())
-    finally:
-        server.kill()
-        server.wait()
+    with running(options, settings):
+        return scenario(Shell())
 
 
 with open("base.dts", "w") as base:
