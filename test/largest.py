@@ -22,11 +22,12 @@ if not ALL_NODES:
 STOPPED = ["error: the server couldn't do that, and nothing has changed"]
 
 # For each part of the language, the text that takes the most memory: its start, item and end.
+FLAGS = ("/{", "f;", "};")
 DENSE_SHAPES = [
     ("", "/{};", ""),
     ("", "l:", "/{};"),
     ("/{", "n{};", "};"),
-    ("/{", "f;", "};"),
+    FLAGS,
     ("/{p=<", "0 ", ">;};"),
     ("r:/{p=<", "&r", ">;};"),
     ("/{a{};p=<", "&{/a}", ">;};"),
@@ -64,6 +65,11 @@ def padded(source):
     """Brings a source to the largest size, counting its last newline."""
     assert len(source) < MAX_SOURCE
     return source.ljust(MAX_SOURCE - 1)
+
+
+def dense(start, item, end, size=MAX_SOURCE):
+    """Repeats the item as often as fits in this size, counting the last newline."""
+    return start + item * ((size - 1 - len(start + end)) // len(item)) + end
 
 
 def many_nodes(top):
@@ -180,12 +186,13 @@ def replace_speed(shell):
 
 
 def longest_values(shell):
-    for name, item in [("numbers", "0 "), ("references", "&r"), ("parts", ">,<")]:
-        source = padded(f"r: /{{{name}=<" + item * ((MAX_SOURCE - 30) // len(item)) + ">;};")
-        assert shell.load(name, source) == ["ok"]
-    assert shell.load("flags", padded("/{" + "f;" * (MAX_SOURCE // 2 - 3) + "};")) == ["ok"]
-    assert shell.ask("dump")[3].count("&r") == (MAX_SOURCE - 30) // 2
-    for name in ["flags", "parts", "references", "numbers"]:
+    items = {"numbers": "0 ", "references": "&r", "parts": ">,<"}
+    sources = {name: dense(f"r: /{{{name}=<", item, ">;};") for name, item in items.items()}
+    sources["flags"] = dense(*FLAGS)
+    for name, source in sources.items():
+        assert shell.load(name, padded(source)) == ["ok"]
+    assert shell.ask("dump")[3].count("&r") == sources["references"].count("&r")
+    for name in reversed(sources):
         assert shell.ask(f"unload {name}") == ["ok"]
 
 
@@ -195,8 +202,10 @@ def most_paths(shell):
     paths = {"root": "/", "short": "/a", "deep": "/a" * 32, "deep2": "/a" * 32}
     values = {}
     for name, path in paths.items():
-        values[name] = [f"&{{{path}}}"] * ((MAX_SOURCE - 100) // (len(path) + 3))
-        assert shell.load(name, f"/{{{name}=<{''.join(values[name])}>;}};") == ["ok"]
+        reference = f"&{{{path}}}"
+        source = dense(f"/{{{name}=<", reference, ">;};", MAX_SOURCE - 50)  # with room for "nodes"
+        values[name] = [reference] * source.count(reference)
+        assert shell.load(name, source) == ["ok"]
     assert shell.ask("dump &{/}")[2:6] == [f"\t{name} = <{' '.join(values[name])}>;" for name in paths]
     assert shell.ask("unload nodes") == ["refused: it's referenced by short, deep, deep2"]
     assert shell.ask("why nodes")[-1] == "deep2 references 27 more"
@@ -209,26 +218,17 @@ def most_paths(shell):
         assert shell.ask(f"unload {name}") == ["ok"]
 
 
-def control_characters(shell):
-    """Puts one at the very end of each dense text, and then sends nothing else."""
-    def refusal(column):
-        return [f"refused: line 1, column {column}: remove this control character"]
-
-    for start, item, end in DENSE_SHAPES:
-        source = padded(start + item * ((MAX_SOURCE - 30) // len(item)) + end)
-        assert shell.load("a", source[:-1] + "\x1b") == refusal(MAX_SOURCE - 1)
-    assert shell.load("a", "\x1b" * (MAX_SOURCE - 1)) == refusal(1)
-
-
-def unclosed_comments(shell):
-    """Puts one at the very end of each dense text, and then sends nothing but their openings."""
-    def refusal(column):
-        return [f"refused: line 1, column {column}: a comment isn't closed"]
-
-    for start, item, end in DENSE_SHAPES:
-        source = padded(start + item * ((MAX_SOURCE - 30) // len(item)) + end)
-        assert shell.load("a", source[:-2] + "/*") == refusal(MAX_SOURCE - 2)
-    assert shell.load("a", "/* " * (MAX_SOURCE // 3)) == refusal(1)
+def late_mistakes(shell):
+    """Puts each mistake at the very end of each dense text, and then fills a text with it."""
+    for mistake, filler, reason in [
+        ("\x1b", "\x1b", "remove this control character"),
+        ("/*", "/* ", "a comment isn't closed"),
+    ]:
+        column = MAX_SOURCE - len(mistake)
+        for shape in DENSE_SHAPES:
+            source = dense(*shape, size=column).ljust(column - 1) + mistake
+            assert shell.load("a", source) == [f"refused: line 1, column {column}: {reason}"]
+        assert shell.load("a", dense("", filler, "")) == [f"refused: line 1, column 1: {reason}"]
 
 
 def control_character_in_base():
@@ -246,7 +246,7 @@ def control_character_in_base():
 def most_sent_ahead(shell):
     """Sends 16 MiB behind a dump that's too large for the sockets' buffers."""
     for name in "abcd":
-        source = many_nodes(name) if ALL_NODES else f"/{{{name}=<" + "0 " * 500_000 + ">;};"
+        source = many_nodes(name) if ALL_NODES else dense(f"/{{{name}=<", "0 ", ">;};")
         assert shell.load(name, source) == ["ok"]
     tree = shell.ask("dump")
     assert shell.ask("dump" + "\nload extra\n".ljust(16 << 20, "x")[:-2] + "\n.") == tree
@@ -254,13 +254,17 @@ def most_sent_ahead(shell):
 
 
 def no_memory_to_parse(shell):
-    assert shell.load("flags", padded("/{" + "f;" * (MAX_SOURCE // 2 - 3) + "};")) == STOPPED
+    assert shell.load("flags", padded(dense(*FLAGS))) == STOPPED
     assert shell.ask("list") == ["ok"]
 
 
 def short_of_memory(shell):
-    """However little memory there is, each request is either carried out or gets the error."""
+    """However little memory there is, each request is either carried out or gets the error.
+
+    Returns the outcomes that came up, each a command and whether it was stopped.
+    """
     loaded = []
+    outcomes = set()
 
     def is_done(request):
         reply = shell.ask(request)
@@ -268,10 +272,10 @@ def short_of_memory(shell):
         outcomes.add((request.split()[0], reply == STOPPED))
         return reply != STOPPED
 
-    for start, item, end in DENSE_SHAPES:
+    for shape in DENSE_SHAPES:
         for size in [MAX_SOURCE // 4, MAX_SOURCE]:
             name = f"o{len(loaded)}"
-            source = start + item * ((size - 30) // len(item)) + end
+            source = dense(*shape, size)
             if is_done(f"load {name}\n{source}\n."):
                 loaded.append(name)
                 is_done(f"why {name}")
@@ -282,6 +286,8 @@ def short_of_memory(shell):
 
         while loaded:
             assert is_done(f"unload {loaded.pop()}")
+
+    return outcomes
 
 
 def out_of_memory(shell):
@@ -315,16 +321,15 @@ with open("bus.dts", "w") as base:
 run(replace_on_full_board, options=["--base", "bus.dts"])
 run(longest_values)
 run(most_paths)
-run(control_characters)
+run(late_mistakes)
 control_character_in_base()
-run(unclosed_comments)
 run(most_sent_ahead, options=["--base", "base.dts"])
 run(no_memory_to_parse, settings=[("STET_MEMORY", "60M")])
 
-outcomes = set()
+seen = set()
 for megabytes in [20, 30, 45, 70, 100, 150]:
-    run(short_of_memory, settings=[("STET_MEMORY", f"{megabytes}M")])
-assert {("load", True), ("load", False), ("dump", False)} <= outcomes
+    seen |= run(short_of_memory, settings=[("STET_MEMORY", f"{megabytes}M")])
+assert {("load", True), ("load", False), ("dump", False)} <= seen
 
 if ALL_NODES:
     run(out_of_memory, settings=[("STET_MEMORY", "300M")])
