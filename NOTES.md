@@ -22,7 +22,6 @@ None.
 
 ## Other rules
 ### Overlays
-- An overlay's name has letters, digits and `._+-`, and doesn't start with a dot.
 - An overlay belongs to the board, and stays loaded when its shell disconnects.
 - Shells have no shares, so one may fill the board.
 - A value may refer to a label that's further down in the same overlay, but a fragment's target has

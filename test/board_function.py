@@ -1,5 +1,5 @@
 #!/usr/bin/env python3
-"""Runs the `board` function, as README.md gives it, with a reader that pauses.
+"""Runs the `board` function, as README.md gives it, on its example and with a reader that pauses.
 
 The pauses only outlast the server's time limits if slow/board_function.sh passes --long-pauses.
 """
@@ -10,12 +10,14 @@ import socket
 import struct
 import subprocess
 import sys
+import textwrap
 import time
 
 from built_server import PORT, running
 
-README = (pathlib.Path(__file__).resolve().parent.parent / "README.md").read_text()
-FUNCTION = re.search(r"^    board\(\) .*?\n\n", README, re.MULTILINE | re.DOTALL)[0]
+PROJECT = pathlib.Path(__file__).resolve().parent.parent
+BLOCKS = re.findall(r"\n\n((?:    .*\n)+)", (PROJECT / "README.md").read_text())
+_, FUNCTION, EXAMPLE, EXAMPLE_OUTPUT, *_ = map(textwrap.dedent, BLOCKS)
 OK = b"ok\n.\n"
 
 # How long to wait for something that takes a moment, if it happens at all.
@@ -30,6 +32,12 @@ def start_board(port):
 def board(commands):
     output, _ = start_board(PORT).communicate(commands, timeout=PATIENCE)
     return output
+
+
+def example_runs_as_shown():
+    script = FUNCTION.replace("/9000", f"/{PORT}") + EXAMPLE
+    output = subprocess.check_output(["bash", "-c", script], cwd=PROJECT, timeout=PATIENCE)
+    assert output.decode() == EXAMPLE_OUTPUT
 
 
 def load_nodes(name, count):
@@ -111,6 +119,9 @@ def long_pauses():
 for size, is_typing in itertools.product([0, 70_000, 230_746, 4_800_000, 95_000_000], [False, True]):
     replies_wait_for_nobody(size, is_typing)
 lost_connection_is_a_failure()
+
+with running(options=["--base", PROJECT / "examples/board.dts"]):
+    example_runs_as_shown()
 
 with running():
     dumps_are_taken_before_they_are_read()
